@@ -1,0 +1,16 @@
+// The invented script in which the books are written.
+
+pub table Symbol | label: Str {
+  gate           | "Gate"
+  river          | "River"
+  moon           | "Moon"
+  peak           | "Peak"
+  rain           | "Rain"
+  field          | "Field"
+  crane          | "Crane"
+  eye            | "Eye"
+  pine           | "Pine"
+  knot           | "Knot"
+  boat           | "Boat"
+  bell           | "Bell"
+}
