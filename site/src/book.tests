@@ -12,6 +12,6 @@ test "a book has a sample, fifteen numbered pages and an offer for each turn" (n
 
 test "a book has both common and rare symbols" {
   text = Book(each(1, 2, 3, 1377, 9999)).pages.flat_map(page => page.symbols)
-  counts = Symbol.all.map(symbol => text.count(other => other == symbol)).sorted()
+  counts = Symbol.all.map(symbol => symbol.count_in(text)).sorted()
   expect counts[0] <= 2 and counts[11] >= 25
 }

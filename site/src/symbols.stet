@@ -14,3 +14,5 @@ pub table Symbol | label: Str {
   boat           | "Boat"
   bell           | "Bell"
 }
+
+pub fn Symbol.count_in(self, text: [Symbol]) -> Size { text.count(other => other == self) }

@@ -1,0 +1,198 @@
+// The shop's type, and the rules for printing with it. The claims here write out the two turns as a
+// number, so that they don't depend on the constant that the code uses.
+import ./book { Mold, Page }
+import ./symbols { Symbol }
+
+pub const turns_tied_up = 2
+
+pub type Material = bronze | wood
+
+pub data Piece { symbol: Symbol, material: Material, made_on: Int }
+
+// A piece is known by its position in the shop's list, from which nothing is ever removed.
+pub type PieceId = Size
+
+// A page that was printed, with the piece that stood for each of its symbols.
+pub data Print { turn: Int, page: Page, pieces: List<PieceId> }
+
+// The turn on which this print's type is free again.
+pub fn Print.returns_on(self) -> Int { @turn + turns_tied_up + 1 }
+
+// Whether a piece is tied up is worked out from the prints, so there's no step that gives type back
+// and could be missed.
+pub type Shop {
+  pub readonly turn: Int = 1,
+  pub readonly pieces: List<Piece> = [],
+  pub readonly prints: List<Print> = [],
+}
+  claim every print in @prints { print.turn <= @turn and has_own_pieces(print, @pieces) }
+  // No piece is ever in two pages that were printed within two turns of each other.
+  claim every later in 0..@prints.size {
+    every earlier in 0..later { are_apart(@prints[earlier], @prints[later]) }
+  }
+
+// Each symbol was printed by a piece that the shop owns and that bears it, and no piece stood in
+// two places.
+spec fn has_own_pieces(print: Print, owned: [Piece]) -> Bool {
+  print.pieces.size == print.page.symbols.size
+    and every at, id in print.pieces {
+      id < owned.size and owned[id].symbol == print.page.symbols[at]
+    }
+    and are_distinct(print.pieces)
+}
+
+spec fn are_distinct(ids: [PieceId]) -> Bool {
+  every later in 0..ids.size {
+    every earlier in 0..later { ids[earlier] != ids[later] }
+  }
+}
+
+spec fn are_apart(earlier: Print, later: Print) -> Bool {
+  later.turn - earlier.turn > 2 or every id in later.pieces { not earlier.pieces.has(id) }
+}
+
+pub fn Shop.new() -> Shop { Shop {} }
+
+pub fn Shop.is_free(self, id: PieceId) -> Bool {
+  claim result == not any print in @prints { print.pieces.has(id) and 0 <= @turn - print.turn <= 2 }
+
+  @prints.all(print => @turn >= print.returns_on() or not print.pieces.has(id))
+}
+
+pub spec fn Shop.free_count(self, symbol: Symbol) -> Int {
+  range_list(0, @pieces.size).count(id => @pieces[id].symbol == symbol and @is_free(id))
+}
+
+// A symbol's free pieces in the order that they're used: bronze before wood, since only bronze is
+// paid for, and the oldest bronze first, so that a later purchase is credited only when it's
+// needed.
+pub fn Shop.free_pieces(self, symbol: Symbol) -> List<PieceId> {
+  claim result.size == @free_count(symbol) and are_distinct(result)
+  claim every id in result {
+    id < @pieces.size and @pieces[id].symbol == symbol and @is_free(id)
+  }
+
+  var bronze = List<PieceId>(), wood = List<PieceId>()
+  for id, piece in @pieces {
+    if piece.symbol != symbol or not @is_free(id) { continue }
+    match piece.material {
+      :bronze => bronze.push(id)
+      :wood => wood.push(id)
+    }
+  }
+
+  bronze + wood
+}
+
+// The piece that would stand at a place on the page, or none if earlier repeats have used them all.
+pub fn Shop.piece_for(self, page: Page, at: Size) -> PieceId? {
+  symbol = page.symbols[at]
+  @free_pieces(symbol).get(symbol.count_in(page.symbols[..at]))
+}
+
+// How many more free pieces of a symbol the page needs.
+pub fn Shop.shortage(self, page: Page, symbol: Symbol) -> Size {
+  claim result == max(symbol.count_in(page.symbols) - @free_count(symbol), 0)
+
+  max(symbol.count_in(page.symbols) - @free_pieces(symbol).size, 0)
+}
+
+pub fn Shop.can_print(self, page: Page) -> Bool {
+  claim result == every symbol: Symbol {
+    page.symbols.count(other => other == symbol) <= @free_count(symbol)
+  }
+
+  Symbol.all.all(symbol => @shortage(page, symbol) == 0)
+}
+
+// Returns false, and changes nothing, if there isn't enough free type.
+pub fn Shop.print(edit self, page: Page) -> Bool {
+  claim result == old @can_print(page)
+  claim @turn == old @turn and @pieces == old @pieces
+  claim @prints.size == old @prints.size + Int(result) and @prints.starts_with(old @prints)
+  claim if result {
+    @prints.last() is some(last) and last.turn == @turn and last.page == page
+  }
+
+  if not @can_print(page) { return false }
+  @prints.push(Print { turn: @turn, page, pieces: @set_type(page) })
+  true
+}
+
+fn Shop.set_type(self, page: Page) -> List<PieceId> {
+  proved require @can_print(page)
+  claim result.size == page.symbols.size and are_distinct(result)
+  claim every at, id in result {
+    id < @pieces.size and @pieces[id].symbol == page.symbols[at] and @is_free(id)
+  }
+
+  var chosen = List<PieceId>()
+  for at in 0..page.symbols.size {
+    invariant chosen.size == at and are_distinct(chosen)
+    invariant every earlier in 0..at { @piece_for(page, earlier) == chosen[earlier] }
+
+    proof repeats_rise(page.symbols, at, page.symbols.size)
+    prove @piece_for(page, at) is not none
+    id = @piece_for(page, at) else panic("a page that can be printed has all of its pieces")
+    prove every earlier in 0..at { chosen[earlier] != id } by {
+      repeats_rise(page.symbols, earlier, at)
+    }
+
+    chosen.push(id)
+  }
+
+  chosen
+}
+
+// Each repeat of a symbol has more repeats before it than the last had, and so gets a later piece.
+proof fn repeats_rise(text: [Symbol], earlier: Size, later: Size) {
+  require earlier < later <= text.size
+  claim text[earlier].count_in(text[..earlier]) < text[earlier].count_in(text[..later])
+}
+
+pub fn Shop.cast(edit self, mold: Mold) {
+  claim @turn == old @turn and @prints == old @prints
+  claim @pieces
+    == old @pieces + mold.symbols.map(symbol => Piece { symbol, material: :bronze, made_on: @turn })
+
+  @add_pieces(mold.symbols, :bronze)
+}
+
+// The symbols that the page is short of, with one entry for each missing piece.
+pub fn Shop.missing(self, page: Page) -> List<Symbol> {
+  claim every symbol: Symbol { symbol.count_in(result) == @shortage(page, symbol) }
+
+  var missing = List<Symbol>()
+  for at, symbol in page.symbols {
+    invariant every other: Symbol {
+      other.count_in(missing) == max(other.count_in(page.symbols[..at]) - @free_count(other), 0)
+    }
+
+    if @piece_for(page, at) is none { missing.push(symbol) }
+  }
+
+  missing
+}
+
+pub fn Shop.carve_missing(edit self, page: Page) {
+  claim @turn == old @turn and @prints == old @prints and @pieces.starts_with(old @pieces)
+  claim every piece in @pieces[old @pieces.size..] { piece.material == :wood }
+
+  // Nobody pays for wood that the page doesn't need, or is left short after carving.
+  claim every symbol: Symbol {
+    symbol.count_in(@pieces[old @pieces.size..].map(piece => piece.symbol))
+      == (old self).shortage(page, symbol)
+  }
+
+  @add_pieces(@missing(page), :wood)
+}
+
+fn Shop.add_pieces(edit self, symbols: [Symbol], material: Material) {
+  @pieces += symbols.map(symbol => Piece { symbol, material, made_on: @turn })
+}
+
+pub fn Shop.end_turn(edit self) {
+  claim @turn == old @turn + 1 and @pieces == old @pieces and @prints == old @prints
+
+  @turn += 1
+}
