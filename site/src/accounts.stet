@@ -1,0 +1,67 @@
+// The money. It's all worked out from the shop's pieces and prints, so there's no running total.
+import ./book
+import ./shop { Material, PieceId, Print, Shop }
+import ./symbols { Symbol }
+
+pub const starting_purse = 150
+pub const bronze_price = 5
+pub const carving_price = 4
+pub const binding_bonus = 20
+
+// The patron pays this for each symbol that's printed from bronze, and nothing for one from wood.
+pub const symbol_pay = 3
+
+pub fn piece_count(shop: Shop, material: Material) -> Size {
+  shop.pieces.count(piece => piece.material == material)
+}
+
+pub fn casting_costs(shop: Shop) -> Int { piece_count(shop, :bronze) * bronze_price }
+
+pub fn carving_costs(shop: Shop) -> Int { piece_count(shop, :wood) * carving_price }
+
+pub fn takings(shop: Shop) -> Int { shop.prints.sum(print => pay_for(shop, print.pieces)) }
+
+pub fn bonus(shop: Shop) -> Int {
+  if shop.prints.size == book.page_count { binding_bonus } else { 0 }
+}
+
+pub fn purse(shop: Shop) -> Int {
+  starting_purse + takings(shop) + bonus(shop) - casting_costs(shop) - carving_costs(shop)
+}
+
+pub fn mold_price(mold: book.Mold) -> Int { mold.symbols.size * bronze_price }
+
+pub fn pay_for(shop: Shop, pieces: [PieceId]) -> Int {
+  pieces.count(id => shop.pieces[id].material == :bronze) * symbol_pay
+}
+
+// What a page would pay if it were printed now, with anything that's missing carved in wood.
+pub fn page_pay(shop: Shop, page: book.Page) -> Int {
+  pieces = List.filled_by(page.symbols.size, at => shop.piece_for(page, at))
+  pay_for(shop, pieces.filter_map(id => id))
+}
+
+// A piece of bronze, and how many pages it has printed.
+pub data Service { id: PieceId, symbol: Symbol, uses: Size }
+
+// A mold that was poured. A turn has at most one, so the turn tells them apart.
+pub data Purchase { key turn: Int, pieces: List<Service> }
+
+pub fn Purchase.cost(self) -> Int { @pieces.size * bronze_price }
+
+pub fn Purchase.earnings(self) -> Int { @pieces.sum(piece => piece.uses) * symbol_pay }
+
+pub fn Purchase.profit(self) -> Int { @earnings() - @cost() }
+
+pub fn Purchase.earned_its_metal(self) -> Bool { @profit() >= 0 }
+
+pub fn purchases(shop: Shop) -> List<Purchase> {
+  var by_turn = Map<Int, List<Service>>()
+  for id, piece in shop.pieces {
+    if piece.material == :wood { continue }
+    uses = shop.prints.count(print => print.pieces.has(id))
+    by_turn.get_or_insert(piece.made_on, []).push(Service { id, symbol: piece.symbol, uses })
+  }
+
+  by_turn.map((turn, pieces) => Purchase { turn, pieces })
+}
