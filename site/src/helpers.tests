@@ -1,4 +1,5 @@
-import ./book { Mold, Page }
+import ./book { Book, Mold, Page }
+import ./game { Game, Move }
 import ./symbols { Symbol }
 
 // Reads symbols by name, as in "moon moon bell".
@@ -9,3 +10,20 @@ pub fn spell(names: Str) -> List<Symbol> {
 pub fn page_of(names: Str, number: Int = 1) -> Page { Page { number, symbols: spell(names) } }
 
 pub fn mold_of(names: Str) -> Mold { Mold { symbols: spell(names) } }
+
+// A book with one sample page, in which the same mold is the only offer on every turn.
+pub fn book_of(sample: Str, pages: [Str], mold: Str) -> Book {
+  Book {
+    sample: [page_of(sample)],
+    pages: List.filled_by(pages.size, index => page_of(pages[index], index + 1)),
+    offers: List.filled_by(24, _ => [mold_of(mold)]),
+  }
+}
+
+pub fn play_all(edit game: Game, moves: [Move]) {
+  for move in moves { expect game.play(move) }
+}
+
+pub fn wait_until(edit game: Game, turn: Int) {
+  while game.shop.turn < turn { expect game.play(:wait) }
+}

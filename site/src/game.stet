@@ -1,0 +1,105 @@
+// The order of play. A turn allows one mold and one page, and printing or waiting ends it.
+import ./accounts
+import ./book { Book, Mold, Page, last_turn }
+import ./shop { Shop }
+
+// No pages arrive during these turns, and pouring a mold ends them.
+pub const stocking_turns = 6
+pub const desk_size = 3
+
+pub type Move = cast(mold: Int) | carve(page: Int) | print(page: Int) | wait
+
+// The book is private, so that neither the advisor nor a view can read ahead.
+pub type Game { book: Book, pub readonly shop: Shop }
+
+pub fn Game.new(take book: Book) -> Game { Game { book, shop: Shop() } }
+
+pub fn Game.is_stocking(self) -> Bool { @shop.turn <= stocking_turns }
+
+pub fn Game.pages_left(self) -> Int { @book.pages.size - @shop.prints.size }
+
+// The turns on which a page could still be printed, including this one.
+pub fn Game.printing_turns_left(self) -> Int { last_turn - max(@shop.turn - 1, stocking_turns) }
+
+pub fn Game.is_over(self) -> Bool { @pages_left() <= 0 or @shop.turn > last_turn }
+
+pub fn Game.purse(self) -> Int { accounts.purse(@shop) }
+
+pub fn Game.sample(self) -> List<Page> { @book.sample }
+
+pub fn Game.offer(self) -> List<Mold> { @book.offers.get(@shop.turn - 1) else [] }
+
+fn Game.arrived_pages(self) -> List<Page> {
+  if @is_stocking() { return [] }
+  @book.pages.first_items(@shop.prints.size + desk_size).list()
+}
+
+pub fn Game.seen_pages(self) -> List<Page> { @book.sample + @arrived_pages() }
+
+// The pages that are waiting to be printed.
+pub fn Game.desk(self) -> List<Page> {
+  @arrived_pages().filter(page => @shop.prints.all(print => print.page.number != page.number))
+}
+
+pub fn Game.has_cast(self) -> Bool {
+  @shop.pieces.any(piece => piece.material == :bronze and piece.made_on == @shop.turn)
+}
+
+pub fn Game.can_cast(self, mold: Mold) -> Bool {
+  not @has_cast() and accounts.mold_price(mold) <= @purse()
+}
+
+// Returns false if the move isn't allowed.
+pub fn Game.play(edit self, move: Move) -> Bool {
+  claim result or @shop == old @shop
+
+  // No move loses a piece or rewrites a print, and time only goes forward, a turn at a time.
+  claim @shop.pieces.starts_with(old @shop.pieces) and @shop.prints.starts_with(old @shop.prints)
+  claim 0 <= @shop.turn - old @shop.turn <= 1
+  claim if result and move is :print(_) | :wait { @shop.turn == old @shop.turn + 1 }
+
+  // Nobody is ever stuck, and no page is paid for twice.
+  claim if move == :wait { result == not old @is_over() }
+  claim every added in @shop.prints[old @shop.prints.size..] {
+    every earlier in old @shop.prints { earlier.page.number != added.page.number }
+  }
+
+  if @is_over() { return false }
+  match move {
+    :cast(index) => @cast(index)
+    :carve(number) => @carve(number)
+    :print(number) => @print(number)
+    :wait => {
+      @shop.end_turn()
+      true
+    }
+  }
+}
+
+fn Game.cast(edit self, index: Int) -> Bool {
+  offer = @offer()
+  mold = offer.get(index) else return false
+  if not @can_cast(mold) { return false }
+  @shop.cast(mold)
+  if @is_stocking() { @shop.end_turn() }
+  true
+}
+
+// The carver gives credit, so an empty purse never keeps a page from being printed.
+fn Game.carve(edit self, number: Int) -> Bool {
+  page = @waiting_page(number) else return false
+  if @shop.can_print(page) { return false }
+  @shop.carve_missing(page)
+  true
+}
+
+fn Game.print(edit self, number: Int) -> Bool {
+  page = @waiting_page(number) else return false
+  if not @shop.print(page) { return false }
+  @shop.end_turn()
+  true
+}
+
+fn Game.waiting_page(self, number: Int) -> Page? {
+  @desk().first_where(page => page.number == number)
+}
