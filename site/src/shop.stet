@@ -196,3 +196,13 @@ pub fn Shop.end_turn(edit self) {
 
   @turn += 1
 }
+
+// In any shop, a page's type is away for the next two turns, and on the third it's free until
+// another page is printed.
+pub proof fn type_returns_on_schedule(shop: Shop, index: Size, id: PieceId) {
+  require index < shop.prints.size and shop.prints[index].pieces.has(id)
+
+  spec elapsed = shop.turn - shop.prints[index].turn
+  claim if elapsed <= 2 { not shop.is_free(id) }
+  claim if elapsed == 3 and shop.prints.all(print => print.turn != shop.turn) { shop.is_free(id) }
+}
