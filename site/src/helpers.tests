@@ -27,3 +27,5 @@ pub fn play_all(edit game: Game, moves: [Move]) {
 pub fn wait_until(edit game: Game, turn: Int) {
   while game.shop.turn < turn { expect game.play(:wait) }
 }
+
+pub fn is_near(a: F64, b: F64) -> Bool { (a - b).abs() < 1e-9 }

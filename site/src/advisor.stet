@@ -1,0 +1,77 @@
+// What the advisor thinks a mold is worth, and how she would play. She knows only what the player
+// does.
+import ./accounts { bronze_price, carving_price, symbol_pay }
+import ./book { Mold, Page }
+import ./forecast { Forecast }
+import ./game { Game, Move }
+import ./shop { turns_tied_up }
+import ./symbols { Symbol }
+
+// A piece can print only one page in each run of this many.
+const run_length = turns_tied_up + 1
+
+// The coins that she expects a mold to gain by the end of the book, after paying for it.
+pub fn appraise(game: Game, mold: Mold) -> Int {
+  forecast = Forecast(game.seen_pages())
+  var gain = 0.0
+  for at, symbol in mold.symbols {
+    gain += piece_gain(game, forecast, symbol, extra: symbol.count_in(mold.symbols[..=at]))
+  }
+
+  gain.round().to_int() else panic("a gain is a small number")
+}
+
+// What the shop would gain from its first extra piece of a symbol, or its second, and so on. The
+// piece is paid whenever the other bronze runs out, and saves a carving if the wood ever does too.
+fn piece_gain(game: Game, forecast: Forecast, symbol: Symbol, extra: Int) -> F64 {
+  owned = game.shop.pieces.filter(piece => piece.symbol == symbol)
+  bronze = owned.count(piece => piece.material == :bronze)
+  uses = runs_needing(game, forecast, symbol, bronze + extra)
+  carvings = min(runs_needing(game, forecast, symbol, owned.size + extra), 1.0)
+  uses * F64(symbol_pay) + carvings * F64(carving_price) - F64(bronze_price)
+}
+
+// How many of the remaining runs of pages she expects to need at least `copies` of a symbol. The
+// desk is one run, which she can count, and for the others she has the forecast.
+fn runs_needing(game: Game, forecast: Forecast, symbol: Symbol, copies: Int) -> F64 {
+  known = if desk_demand(game, symbol) >= copies { 1.0 } else { 0.0 }
+  unread = min(game.pages_left(), game.printing_turns_left()) - game.desk().size
+  if unread <= 0 { return known }
+  pages = min(unread, run_length)
+  known + forecast.chance_of_needing(symbol, copies, pages) * F64(unread) / F64(pages)
+}
+
+// The pieces that it takes to print any one page on the desk now, or all that there's time for.
+fn desk_demand(game: Game, symbol: Symbol) -> Int {
+  needs = game.desk().map(page => symbol.count_in(page.symbols)).sorted()
+  owned = game.shop.pieces.count(piece => piece.symbol == symbol)
+  tied_up = owned - game.shop.free_pieces(symbol).size
+  max(tied_up + (needs.last() else 0), needs.last_items(game.printing_turns_left()).sum())
+}
+
+// The mold that she would pour, or none if she expects no gain from any that can be poured.
+pub fn best_mold(game: Game) -> Int? {
+  gains = game.offer().map(mold => if game.can_cast(mold) { appraise(game, mold) } else { 0 })
+  best = try gains.find_max_by(gain => gain)
+  if gains[best] > 0 { best } else { none }
+}
+
+// She prints the page that loses least to wood, and spends a spare turn if even that needs carving.
+pub fn next_move(game: Game) -> Move {
+  if best_mold(game) is some(index) { return :cast(index) }
+  desk = game.desk()
+  page = desk.min_by(waiting => loss_to_wood(game, waiting)) else return :wait
+  if game.shop.can_print(page) { return :print(page.number) }
+  if game.printing_turns_left() > game.pages_left() { :wait } else { :carve(page.number) }
+}
+
+fn loss_to_wood(game: Game, page: Page) -> Int {
+  unpaid = page.symbols.size * symbol_pay - accounts.page_pay(game.shop, page)
+  unpaid + game.shop.missing(page).size * carving_price
+}
+
+// The game as it would end if she took it over.
+pub fn play_out(take game: Game) -> Game {
+  while game.play(next_move(game)) {}
+  game
+}

@@ -1,0 +1,60 @@
+import ./book { Book, BookNumber }
+import ./helpers { book_of, is_near, mold_of, page_of, play_all, wait_until }
+
+fn at_first_page(pages: [Str]) -> Game {
+  var game = Game(book_of("moon", pages, mold: "moon"))
+  wait_until(edit game, 7)
+  game
+}
+
+test "with the whole book on the desk, a piece gains 3 + 4 - 5 if it's needed, and else loses 5" {
+  game = at_first_page(["moon moon", "bell"])
+  expect appraise(game, mold_of("moon moon bell")) == 6
+  expect appraise(game, mold_of("moon moon moon")) == -1
+  expect appraise(game, mold_of("eye")) == -5
+}
+
+test "bronze saves no carving where there's wood already" {
+  var game = at_first_page(["moon"])
+  expect next_move(game) == :cast(0)
+  play_all(edit game, [:carve(1)])
+  expect appraise(game, mold_of("moon")) == -2 and next_move(game) == :print(1)
+}
+
+test "type that's tied up doesn't count toward the page on the desk" {
+  var game = at_first_page(["moon", "moon"])
+  play_all(edit game, [:cast(0), :print(1)])
+  expect appraise(game, mold_of("moon")) == 2
+}
+
+test "an unseen symbol is worth something while there are pages to come" {
+  game = Game(book_of("moon", ["moon"], mold: "moon"))
+
+  // One sighting and twelve halves give Eye a chance of 1 in 14, of saving 7 coins.
+  expect is_near(piece_gain(game, Forecast(game.seen_pages()), :eye, 1), 0.5 - 5.0)
+}
+
+test "she waits while she has turns to spare, and then carves" {
+  var game = at_first_page(["bell bell", "eye"])
+  wait_until(edit game, 22)
+  expect next_move(game) == :wait
+  wait_until(edit game, 23)
+  expect next_move(game) == :carve(2)
+}
+
+test "pages that haven't arrived make no difference to her" (number: BookNumber) {
+  var rewritten = Book(number)
+  for edit page in rewritten.pages[3..] { page = page_of("bell bell bell", page.number) }
+  var game = Game(Book(number)), other = Game(rewritten)
+  for turn in [1, 7] {
+    wait_until(edit game, turn)
+    wait_until(edit other, turn)
+    expect game.offer().all(mold => appraise(game, mold) == appraise(other, mold))
+  }
+}
+
+test "she finishes each book, and makes a good profit on average" {
+  games = List.filled_by(20, index => play_out(Game(Book(index + 1))))
+  expect games.all(game => game.pages_left() == 0)
+  expect games.sum(game => game.purse()) / 20 > 240
+}

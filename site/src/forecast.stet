@@ -1,0 +1,54 @@
+// The advisor's estimate of how common each symbol is. She adds half a sighting to every symbol, so
+// one that hasn't appeared keeps a chance, which shrinks as she reads more.
+import ./book { Page }
+import ./symbols { Symbol }
+
+pub type Forecast { pub readonly text: List<Symbol>, pub readonly page_count: Size }
+
+pub fn Forecast.new(pages: [Page]) -> Forecast {
+  Forecast { text: pages.flat_map(page => page.symbols), page_count: pages.size }
+}
+
+pub fn Forecast.sightings(self, symbol: Symbol) -> Size { symbol.count_in(@text) }
+
+// Weights are counted in half sightings, which keeps them whole.
+fn Forecast.weight(self, symbol: Symbol) -> Int { 2 * @sightings(symbol) + 1 }
+
+fn Forecast.total_weight(self) -> Int { 2 * @text.size + Symbol.all.size }
+
+// The chance that a symbol on a page to come is this one.
+pub fn Forecast.share(self, symbol: Symbol) -> F64 {
+  // No symbol is ever ruled out.
+  claim result > 0.0
+
+  F64(@weight(symbol)) / F64(@total_weight())
+}
+
+pub proof fn more_sightings_weigh_more(forecast: Forecast, a: Symbol, b: Symbol) {
+  claim (forecast.text.count_of(a) > forecast.text.count_of(b))
+    == (forecast.weight(a) > forecast.weight(b))
+}
+
+pub fn Forecast.unseen(self) -> List<Symbol> { Symbol.all.filter(symbol => not @text.has(symbol)) }
+
+pub fn Forecast.unseen_share(self) -> F64 { @unseen().sum(symbol => @share(symbol)) }
+
+// Every symbol, starting with the commonest.
+pub fn Forecast.ranking(self) -> List<Symbol> { Symbol.all.sorted_by(symbol => -@weight(symbol)) }
+
+// The chance that so many pages of the usual length have at least `copies` of a symbol among them.
+pub fn Forecast.chance_of_needing(self, symbol: Symbol, copies: Int, pages: Int) -> F64 {
+  length = pages * @text.size / max(@page_count, 1)
+  chance_of_at_least(copies, length, @share(symbol))
+}
+
+// The upper tail of the binomial distribution.
+fn chance_of_at_least(wanted: Int, tries: Int, chance: F64) -> F64 {
+  var exactly = (1.0 - chance).pow(F64(tries)), total = 0.0
+  for hits in 0..=tries {
+    if hits >= wanted { total += exactly }
+    exactly *= F64(tries - hits) / F64(hits + 1) * chance / (1.0 - chance)
+  }
+
+  total
+}
