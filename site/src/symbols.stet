@@ -16,3 +16,11 @@ pub table Symbol | label: Str {
 }
 
 pub fn Symbol.count_in(self, text: [Symbol]) -> Size { text.count(other => other == self) }
+
+// Lists the symbols with their counts, as in "2 Moon, 1 Bell".
+pub fn describe(text: [Symbol]) -> Text {
+  present = Symbol.all.filter(symbol => text.has(symbol))
+  present.map(symbol => "{symbol.count_in(text)} {symbol.label}").join(", ")
+}
+
+expect describe([:bell, :moon, :moon]) == "2 Moon, 1 Bell"

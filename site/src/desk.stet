@@ -1,0 +1,58 @@
+// The pages to be printed, or the sample while the shop is being stocked.
+import ./accounts
+import ./book { Page }
+import ./game { Move, stocking_turns }
+import ./marks
+import ./session
+import ./sheet { Sheet }
+
+pub view Desk() {
+  <section class="panel desk" tabindex="-1">
+    <header>
+      if session.game.is_stocking() {
+        <h2>"The sample"</h2>
+        <p>"All you know of the book until turn {stocking_turns + 1}."</p>
+      } else {
+        <h2>"The desk"</h2>
+        <p>"Print one page to end the turn."</p>
+      }
+      <button class="small" on.click={session.play(:wait, event)}>"Wait a turn"</button>
+    </header>
+    <ul>
+      if session.game.is_stocking() {
+        for page in session.game.sample() {
+          <li><Sheet page={page}/><p><b>"Sample {page.number}"</b></p></li>
+        }
+      }
+      for page in session.game.desk() { <WaitingPage page={page}/> }
+    </ul>
+  </section>
+}
+
+view WaitingPage(page: Page) {
+  live page_marks = marks.of_waiting(session.game.shop, page)
+  live short = session.game.shop.missing(page).size
+  live cost = @short * accounts.carving_price
+  live pay = accounts.page_pay(session.game.shop, page)
+  live move: Move = if @short == 0 { :print(page.number) } else { :carve(page.number) }
+
+  <li id="page-{page.number}">
+    <Sheet page={page} marks={@page_marks}/>
+    <p id="state-{page.number}">
+      <b>"Page {page.number}"</b>" "<span>{marks.summary(@page_marks)}</span>
+    </p>
+    <button
+      class.primary={@short == 0}
+      aria-describedby="state-{page.number}"
+      on.click={session.play(@move, event)}
+    >
+      if @short == 0 {
+        "Print +{@pay}"
+      } else {
+        <span>"Carve {@short} for "<span class="loss">"−{@cost}"</span></span>
+        " "
+        <small>"then +{@pay}"</small>
+      }
+    </button>
+  </li>
+}

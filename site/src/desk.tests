@@ -1,0 +1,51 @@
+import test_tabs { css, open_tab }
+import ./glyphs { strokes }
+import ./helpers { spell }
+import ./playing { press_page, wait_turns }
+
+with test_tabs
+
+test "the sample shows for six turns, and then the first three pages" {
+  tab = open_tab("/")
+  wait_turns(tab, 5)
+  expect tab.texts(css(".desk li p")) == ["Sample 1", "Sample 2", "Sample 3"]
+  wait_turns(tab, 1)
+  expect tab.texts(css(".desk li p"))
+    == ["Page 1 7 missing", "Page 2 11 missing", "Page 3 8 missing"]
+}
+
+test "a page is drawn with its own symbols, in order" {
+  tab = open_tab("/")
+  wait_turns(tab, 6)
+  expect tab.count(css("#page-1 .place")) == 7
+  for at, symbol in spell("boat peak eye moon boat moon gate") {
+    drawn = css("#page-1 .place:nth-of-type({at + 1}) .glyph path:first-child")
+    expect tab.attribute(drawn, "d") == strokes(symbol)
+  }
+}
+
+test "a page is carved and printed, and its type counts down until it's back" {
+  tab = open_tab("/")
+  wait_turns(tab, 6)
+  tab.click("Carve 7 for −28 then +0")
+  expect tab.count(css("#page-1 .rough")) == 7
+  tab.click("Print +0")
+  expect tab.texts(css(".desk li b")) == ["Page 2", "Page 3", "Page 4"]
+
+  // Page 3 shares two Boats, a Gate and an Eye with page 1.
+  expect tab.texts(css("#page-3 p")) == ["Page 3 4 missing, 4 tied up"]
+  expect tab.texts(css("#page-3 .tied-up text")) == ["2", "2", "2", "2"]
+  wait_turns(tab, 1)
+  expect tab.texts(css("#page-3 .tied-up text")) == ["1", "1", "1", "1"]
+  wait_turns(tab, 1)
+  expect tab.count(css("#page-3 .rough")) == 4 and tab.count(css("#page-3 .lacking")) == 4
+}
+
+test "a double click carves, and doesn't go on to print" {
+  tab = open_tab("/")
+  wait_turns(tab, 6)
+  tab.double_click(css("#page-1 button"))
+  expect tab.texts(css("#page-1 p")) == ["Page 1 Ready"]
+  press_page(tab, 1)
+  expect tab.count(css("#page-1")) == 0
+}

@@ -1,0 +1,39 @@
+// What there is to say about each symbol of a page: what prints it, or why nothing can yet.
+import ./book { Page }
+import ./shop { PieceId, Shop, turns_tied_up }
+
+pub type Mark = bronze | wood | tied_up(turns: Int) | lacking
+
+pub fn of_waiting(shop: Shop, page: Page) -> List<Mark> {
+  List.filled_by(page.symbols.size, at => mark_at(shop, page, at))
+}
+
+pub fn of_piece(shop: Shop, id: PieceId) -> Mark {
+  match shop.pieces[id].material {
+    :bronze => :bronze
+    :wood => :wood
+  }
+}
+
+fn mark_at(shop: Shop, page: Page, at: Size) -> Mark {
+  if shop.piece_for(page, at) is some(id) { return of_piece(shop, id) }
+  var later = copy shop
+  for turns in 1..=turns_tied_up {
+    later.end_turn()
+    if later.piece_for(page, at) is not none { return :tied_up(turns) }
+  }
+
+  :lacking
+}
+
+// A page's state in a few words. The wait assumes that nothing else is printed meanwhile.
+pub fn summary(marks: [Mark]) -> Text {
+  lacking = marks.count(mark => mark == :lacking)
+  waits = marks.filter_map(mark => if mark is :tied_up(turns) { some(turns) } else { none })
+  match (lacking, waits.max()) {
+    (0, none) => "Ready"
+    (0, some(turns)) => "Ready in {turns.with_noun("turn", "turns")}"
+    (_, none) => "{lacking} missing"
+    (_, some(_)) => "{lacking} missing, {waits.size} tied up"
+  }
+}

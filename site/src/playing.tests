@@ -1,0 +1,17 @@
+// Steps for the page tests. They play book 1377, which begins like this.
+//
+//   Sample 1  eye rain boat rain river rain rain boat
+//   Sample 2  bell eye rain boat moon boat rain eye gate
+//   Sample 3  moon boat gate boat gate peak gate rain
+//   Page 1    boat peak eye moon boat moon gate
+//   Page 2    gate boat rain bell eye knot moon eye gate gate gate
+//   Page 3    boat gate gate boat rain boat eye boat
+//   Page 4    moon gate boat field moon gate rain moon gate knot rain rain
+import test_tabs { BrowserTab, css }
+
+pub fn wait_turns(tab: BrowserTab, turns: Int) {
+  for _ in 0..turns { tab.click("Wait a turn") }
+}
+
+// A page has one button, which carves for it or else prints it.
+pub fn press_page(tab: BrowserTab, number: Int) { tab.click(css("#page-{number} button")) }
