@@ -1,8 +1,13 @@
 import ./desk { Desk }
+import ./foundry { Foundry }
+import ./masthead { Masthead }
 
 view Page() {
   <main class="workshop dark">
-    <h1>"Enough Type for the Page"</h1>
-    <Desk/>
+    <Masthead/>
+    <div class="benches">
+      <Foundry/>
+      <Desk/>
+    </div>
   </main>
 }

@@ -2,6 +2,7 @@
 import ./accounts
 import ./book { Book, Mold, Page, last_turn }
 import ./shop { Shop }
+import ./symbols
 
 // No pages arrive during these turns, and pouring a mold ends them.
 pub const stocking_turns = 6
@@ -41,9 +42,13 @@ pub fn Game.desk(self) -> List<Page> {
   @arrived_pages().filter(page => @shop.prints.all(print => print.page.number != page.number))
 }
 
-pub fn Game.has_cast(self) -> Bool {
-  @shop.pieces.any(piece => piece.material == :bronze and piece.made_on == @shop.turn)
+// The bronze that has been cast on this turn.
+pub fn Game.poured(self) -> List<symbols.Symbol> {
+  cast = @shop.pieces.filter(piece => piece.material == :bronze and piece.made_on == @shop.turn)
+  cast.map(piece => piece.symbol)
 }
+
+pub fn Game.has_cast(self) -> Bool { not @poured().is_empty() }
 
 pub fn Game.can_cast(self, mold: Mold) -> Bool {
   not @has_cast() and accounts.mold_price(mold) <= @purse()

@@ -1,4 +1,5 @@
 // How the symbols look, on paper and on type. Each is drawn in a square of 40 units.
+import ./shop { Material }
 import ./symbols { Symbol }
 
 pub table strokes(symbol: Symbol) -> Str {
@@ -27,4 +28,14 @@ pub view Glyph(symbol: Symbol) {
 // A symbol by itself, for use among HTML.
 pub view Sign(symbol: Symbol) {
   <svg class="sign" viewBox="0 0 40 40" aria-hidden="true"><Glyph symbol={symbol}/></svg>
+}
+
+// A piece of type. Real type is a mirror image, but that would be hard to match against a page.
+pub view Block(symbol: Symbol, material: Material = :bronze) {
+  <g class="block {material.name}">
+    <rect class="foot" y="4" width="40" height="40" rx="5"/>
+    <rect class="face" width="40" height="40" rx="5"/>
+    <path class="shine" d="M2 30 V6 Q2 2 6 2 H30"/>
+    <g transform="translate(3 3) scale(0.85)"><Glyph symbol={symbol}/></g>
+  </g>
 }

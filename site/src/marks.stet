@@ -1,5 +1,5 @@
 // What there is to say about each symbol of a page: what prints it, or why nothing can yet.
-import ./book { Page }
+import ./book { Mold, Page }
 import ./shop { PieceId, Shop, turns_tied_up }
 
 pub type Mark = bronze | wood | tied_up(turns: Int) | lacking
@@ -36,4 +36,12 @@ pub fn summary(marks: [Mark]) -> Text {
     (_, none) => "{lacking} missing"
     (_, some(_)) => "{lacking} missing, {waits.size} tied up"
   }
+}
+
+// For each piece of a mold, whether it would fill a gap on one of the pages.
+pub fn needed_pieces(shop: Shop, pages: [Page], mold: Mold) -> List<Bool> {
+  List.filled_by(mold.symbols.size, at => {
+    symbol = mold.symbols[at]
+    pages.any(page => shop.shortage(page, symbol) > symbol.count_in(mold.symbols[..at]))
+  })
 }

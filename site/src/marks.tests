@@ -17,3 +17,10 @@ test "repeats take the free pieces, then those that come back soonest, and then 
   expected: List<Mark> = [:bronze, :wood, :tied_up(1), :tied_up(2), :lacking]
   expect of_waiting(shop, page_of("moon moon moon moon moon")) == expected
 }
+
+test "only as many pieces are needed as one page is short of" {
+  var shop = Shop()
+  shop.cast(mold_of("moon"))
+  pages = [page_of("moon moon"), page_of("bell moon moon")]
+  expect needed_pieces(shop, pages, mold_of("moon moon eye bell")) == [true, false, false, true]
+}

@@ -15,3 +15,17 @@ pub fn wait_turns(tab: BrowserTab, turns: Int) {
 
 // A page has one button, which carves for it or else prints it.
 pub fn press_page(tab: BrowserTab, number: Int) { tab.click(css("#page-{number} button")) }
+
+pub fn pour(tab: BrowserTab, position: Int) { tab.click(css("#mold-{position}")) }
+
+pub fn text_of(tab: BrowserTab, selector: Str) -> Text { tab.texts(css(selector)).join(" | ") }
+
+// Spends 95 coins on 5 Gates, 1 River, 2 Moons, 3 Rains, 2 Eyes and 6 Boats, and so reaches turn 7.
+pub fn stock_up(tab: BrowserTab) {
+  pour(tab, 1)  // gate gate
+  pour(tab, 2)  // rain eye boat
+  pour(tab, 3)  // gate boat boat boat
+  pour(tab, 2)  // river rain eye
+  pour(tab, 3)  // gate moon moon boat
+  pour(tab, 2)  // gate rain boat
+}
