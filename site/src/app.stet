@@ -1,6 +1,8 @@
 import ./desk { Desk }
 import ./foundry { Foundry }
 import ./masthead { Masthead }
+import ./press { Press }
+import ./type_case { TypeCase }
 
 view Page() {
   <main class="workshop dark">
@@ -8,6 +10,12 @@ view Page() {
     <div class="benches">
       <Foundry/>
       <Desk/>
+    </div>
+    <div class="benches lower">
+      <TypeCase/>
+      <div class="aside">
+        <Press/>
+      </div>
     </div>
   </main>
 }

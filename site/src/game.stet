@@ -2,7 +2,7 @@
 import ./accounts
 import ./book { Book, Mold, Page, last_turn }
 import ./shop { Shop }
-import ./symbols
+import ./symbols { Symbol }
 
 // No pages arrive during these turns, and pouring a mold ends them.
 pub const stocking_turns = 6
@@ -43,7 +43,7 @@ pub fn Game.desk(self) -> List<Page> {
 }
 
 // The bronze that has been cast on this turn.
-pub fn Game.poured(self) -> List<symbols.Symbol> {
+pub fn Game.poured(self) -> List<Symbol> {
   cast = @shop.pieces.filter(piece => piece.material == :bronze and piece.made_on == @shop.turn)
   cast.map(piece => piece.symbol)
 }

@@ -6,7 +6,7 @@ import ./symbols
 
 const column_length = 4
 
-fn placement(at: Int) -> Text {
+pub fn placement(at: Int) -> Text {
   "translate({112 - at / column_length * 48} {16 + at % column_length * 44})"
 }
 

@@ -84,6 +84,14 @@ pub fn Shop.free_pieces(self, symbol: Symbol) -> List<PieceId> {
   bronze + wood
 }
 
+// The turns until each of a symbol's tied-up pieces comes back, soonest first.
+pub fn Shop.waits_for(self, symbol: Symbol) -> List<Int> {
+  held = @prints.filter(print => print.returns_on() > @turn)
+  held.flat_map(
+    print => List.filled(symbol.count_in(print.page.symbols), print.returns_on() - @turn)
+  )
+}
+
 // The piece that would stand at a place on the page, or none if earlier repeats have used them all.
 pub fn Shop.piece_for(self, page: Page, at: Size) -> PieceId? {
   symbol = page.symbols[at]
