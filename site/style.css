@@ -22,6 +22,7 @@
 }
 
 body {
+  min-height: 100dvh;
   background: radial-gradient(70rem 34rem at 18% 0, #4a2a1299, transparent) no-repeat var(--night);
   color: var(--paper);
   font-variant-numeric: lining-nums;

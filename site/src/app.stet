@@ -1,3 +1,4 @@
+import ./counsel { Counsel }
 import ./desk { Desk }
 import ./foundry { Foundry }
 import ./masthead { Masthead }
@@ -15,6 +16,7 @@ view Page() {
       <TypeCase/>
       <div class="aside">
         <Press/>
+        <Counsel/>
       </div>
     </div>
   </main>

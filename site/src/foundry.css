@@ -17,6 +17,7 @@
 }
 
 .sand {
+  position: relative;
   display: block;
   border: clamp(3px, 0.5vw, 6px) solid #5a3d25;
   border-radius: 5px;
@@ -31,6 +32,23 @@
 
 .price { margin-top: auto; padding-block: 0.25rem; border-radius: var(--radius); background: #45352699; }
 .needed { fill: var(--seal); stroke: var(--paper); stroke-width: 1.5; }
+.gaps { color: var(--loss); font-size: 0.9rem; line-height: 1.3; }
+
+.tag {
+  position: absolute;
+  right: 2px;
+  bottom: -1px;
+  min-width: 2.2rem;
+  border-radius: 2px;
+  background: var(--paper);
+  box-shadow: 0 1px 4px #000a;
+  color: var(--ink);
+  font-weight: bold;
+  line-height: 1.3;
+  rotate: -5deg;
+}
+
+.tag.best { background: var(--gain); outline: 2px solid var(--gain); outline-offset: 1px; }
 
 .mold[aria-disabled="true"] { opacity: 0.35; cursor: default; }
 .mold.poured { opacity: 1; }

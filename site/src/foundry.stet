@@ -1,10 +1,13 @@
 // This turn's offer of molds.
 import ./accounts
-import ./book { Mold }
+import ./advisor
+import ./book { Mold, Page }
 import ./casting { Casting }
+import ./counsel
 import ./marks
 import ./session
 import ./symbols
+import ./wording
 
 pub view Foundry() {
   <section class="panel foundry">
@@ -30,13 +33,15 @@ pub view Foundry() {
 view MoldButton(index: Int, mold: Mold) {
   live price = accounts.mold_price(mold)
   live is_poured = session.game.poured() == mold.symbols
-  live needed = marks.needed_pieces(session.game.shop, session.game.desk(), mold)
+  live pages: List<Page> = if session.game.has_cast() { [] } else { session.game.desk() }
+  live needed = marks.needed_pieces(session.game.shop, @pages, mold)
 
   <button
     id="mold-{index + 1}"
     class="plain mold"
     class.poured={@is_poured}
     aria-label="Pour {symbols.describe(mold.symbols)} for {@price} coins"
+    aria-describedby="gaps-{index + 1} appraisal-{index + 1}"
     aria-disabled={not session.game.can_cast(mold)}
     on.click={session.play(:cast(index), event)}
   >
@@ -46,9 +51,23 @@ view MoldButton(index: Int, mold: Mold) {
           if @needed.get(at) == true { <circle class="needed" cx="38" cy="2" r="6"/> }
         }
       </Casting>
+      if counsel.is_asked and not session.game.has_cast() { <Appraisal index={index} mold={mold}/> }
+    </span>
+    <span class="gaps" id="gaps-{index + 1}">
+      if @needed.has(true) { "{@needed.count(is_needed => is_needed)} needed" }
     </span>
     <span class="price">
       if @is_poured { "Poured" } else { "Pour −{@price}" }
     </span>
   </button>
+}
+
+view Appraisal(index: Int, mold: Mold) {
+  <span
+    class="tag"
+    id="appraisal-{index + 1}"
+    class.best={advisor.best_mold(session.game) == index}
+  >
+    {wording.signed(advisor.appraise(session.game, mold))}
+  </span>
 }

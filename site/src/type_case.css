@@ -39,6 +39,11 @@ h3 small { margin-left: auto; color: var(--faded); font-size: 0.8rem; font-weigh
   text-align: center;
 }
 
+.demand { display: flex; justify-content: space-between; margin: 0; font-size: 0.8rem; line-height: 1; }
+.demand :first-child { color: var(--faded); }
+.demand :last-child { color: var(--gain); }
+.bar { width: 100%; height: 4px; border-radius: 2px; background: #fff1; fill: var(--gain); }
+
 @container (width < 48rem) {
   ul { grid-template-columns: repeat(4, minmax(0, 1fr)); }
 }

@@ -1,8 +1,10 @@
 // The shop's type, in a compartment for each symbol.
+import ./counsel
 import ./forecast { Forecast }
 import ./glyphs { Block, Sign }
 import ./session
 import ./symbols { Symbol }
+import ./wording
 
 pub view TypeCase() {
   // The order comes from the sample alone, so that compartments stay put during a game.
@@ -11,7 +13,9 @@ pub view TypeCase() {
   <section class="panel type-case">
     <header>
       <h2>"The type case"</h2>
-      <p>"Every repeat on a page needs its own free piece."</p>
+      <p>
+        "Each repeat on a page needs its own free piece. The bars are the advisor's estimate of demand."
+      </p>
     </header>
     <ul>
       for symbol in @order { <Compartment symbol={symbol}/> }
@@ -42,5 +46,23 @@ view Compartment(symbol: Symbol) {
         </span>
       }
     </div>
+    <Demand symbol={symbol}/>
   </li>
+}
+
+// The advisor's estimate for a symbol. The commonest symbol's bar is full.
+view Demand(symbol: Symbol) {
+  live share = counsel.estimate.share(symbol)
+  live greatest = counsel.estimate.share(counsel.estimate.ranking()[0])
+  live sightings = counsel.estimate.sightings(symbol)
+
+  <p class="demand">
+    <span>
+      if @sightings == 0 { "not seen " } else { "seen {@sightings}× " }
+    </span>
+    <span>{wording.percent(@share)}</span>
+  </p>
+  <svg class="bar" viewBox="0 0 100 1" preserveAspectRatio="none" aria-hidden="true">
+    <rect width={(100.0 * @share / @greatest).to_fixed(1)} height="1"/>
+  </svg>
 }

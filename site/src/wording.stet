@@ -5,3 +5,14 @@ pub fn number(amount: Int) -> Text {
 }
 
 expect number(-4) == "−4" and number(0) == "0"
+
+pub fn signed(amount: Int) -> Text {
+  if amount > 0 { "+{amount}" } else { number(amount) }
+}
+
+expect [-4, 0, 4].map(signed) == ["−4", "0", "+4"]
+
+// One decimal place keeps a small chance from being shown as none at all.
+pub fn percent(share: F64) -> Text { "{(share * 100.0).to_fixed(1)}%" }
+
+expect percent(1.0 / 444.0) == "0.2%"

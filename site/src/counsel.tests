@@ -1,0 +1,38 @@
+import test_tabs { css, open_tab }
+import ./book { Page }
+import ./helpers { page_of }
+import ./playing { pour, stock_up, text_of }
+
+test "she names the last symbol to be seen, and says when there are none" {
+  var pages: List<Page> = [page_of("gate river moon peak rain field crane eye pine knot boat")]
+  expect reading(Forecast(pages)).ends_with("I leave 2.9% for Bell, which hasn't appeared.")
+  pages.push(page_of("bell"))
+  expect reading(Forecast(pages)).ends_with("All twelve kinds have appeared.")
+}
+
+test "her estimate starts from the sample, and follows the pages that arrive" with test_tabs {
+  tab = open_tab("/")
+
+  // There are 25 sightings and twelve halves, so Gate gets 4.5 in 31, and Knot 0.5 in 31.
+  expect text_of(tab, "#case-gate .demand, #case-knot .demand") == "seen 4× 14.5% | not seen 1.6%"
+  expect tab.attribute(css("#case-gate .bar rect"), "width") == "60.0"  // Rain has 7.5.
+  expect text_of(tab, "#reading")
+    == "I've counted 25 symbols on 3 pages. I leave 6.5% for the 4 kinds that haven't appeared."
+
+  // The first three pages bring 26 more, of which 7 are Gates and one is a Knot.
+  stock_up(tab)
+  expect text_of(tab, "#case-gate .demand, #case-knot .demand") == "seen 11× 20.2% | seen 1× 2.6%"
+}
+
+test "she tags the molds only when she's asked, and until one is poured" with test_tabs {
+  tab = open_tab("/")
+  expect tab.count(css(".tag")) == 0
+  tab.click("Ask her advice")
+  expect text_of(tab, ".tag") == "+26 | +32 | +42 | +65"
+  expect tab.count(css(".best")) == 1 and tab.count(css("#mold-4 .best")) == 1
+  expect text_of(tab, "#advice").starts_with("I'd pour 1 Rain, 4 Boat.")
+
+  stock_up(tab)
+  pour(tab, 4)
+  expect tab.count(css(".tag")) == 0 and text_of(tab, "#advice") == "I'd print page 1."
+}
