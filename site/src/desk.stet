@@ -15,6 +15,13 @@ pub view Desk() {
       } else {
         <h2>"The desk"</h2>
         <p>"Print one page to end the turn."</p>
+        <button
+          class="small"
+          disabled={not session.game.can_take_back()}
+          on.click={session.take_back()}
+        >
+          "Undo"
+        </button>
       }
       <button class="small" on.click={session.play(:wait, event)}>"Wait a turn"</button>
     </header>

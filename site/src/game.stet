@@ -1,4 +1,5 @@
 // The order of play. A turn allows one mold and one page, and printing or waiting ends it.
+import json { Json }
 import ./accounts
 import ./book { Book, Mold, Page, last_turn }
 import ./shop { Shop }
@@ -9,6 +10,7 @@ pub const stocking_turns = 6
 pub const desk_size = 3
 
 pub type Move = cast(mold: Int) | carve(page: Int) | print(page: Int) | wait
+pub Move is Json
 
 // The book is private, so that neither the advisor nor a view can read ahead.
 pub type Game { book: Book, pub readonly shop: Shop }
@@ -53,6 +55,9 @@ pub fn Game.has_cast(self) -> Bool { not @poured().is_empty() }
 pub fn Game.can_cast(self, mold: Mold) -> Bool {
   not @has_cast() and accounts.mold_price(mold) <= @purse()
 }
+
+// Pouring and carving reveal nothing, so they can be taken back until the turn ends.
+pub fn Game.can_take_back(self) -> Bool { @shop.pieces.any(piece => piece.made_on == @shop.turn) }
 
 // Returns false if the move isn't allowed.
 pub fn Game.play(edit self, move: Move) -> Bool {

@@ -1,14 +1,19 @@
-// The game that's being played.
-import ./book { Book }
-import ./game as rules { Game, Move }
+// The game that's being played, which is kept in the browser.
+import storage
+import ./game as rules { Move }
+import ./journal { Journal }
 
 // The Jikji, the oldest surviving book from metal type, was printed in this year.
 const first_book = 1377
 
-pub var game = Game(Book(first_book))
+live saved = storage.slot("enough-type-game", Journal { book: first_book })
+
+pub live game = @saved.value.replay()
 
 // A move puts a new choice under the pointer, so the second click of a double click is ignored.
 pub fn play(move: Move, click: PointerEvent) {
   if click.click_count > 1 { return }
-  _ = @game.play(move)
+  @saved.change(it => it.add(move))
 }
+
+pub fn take_back() { @saved.change(it => it.take_back()) }

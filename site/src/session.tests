@@ -1,0 +1,48 @@
+import test_tabs { open_tab }
+import ./playing { pour, press_page, stock_up, text_of }
+
+with test_tabs
+
+test "a game outlasts a reload in the middle of a turn" {
+  tab = open_tab("/")
+  stock_up(tab)
+  pour(tab, 4)
+  before = tab.screen()
+  tab.reload()
+  expect tab.screen() == before and text_of(tab, "#purse") == "30"
+}
+
+test "two tabs play the same game" {
+  (first, second) = (open_tab("/"), open_tab("/"))
+  pour(first, 1)
+  pour(second, 2)
+  pour(first, 3)
+  expect text_of(first, "#turn, #purse") == "Turn 4 of 24 | 105"
+  expect first.screen() == second.screen()
+}
+
+test "a damaged or dishonest save gives a fresh game" {
+  tab = open_tab("/")
+  pour(tab, 1)
+  text = each("nonsense", `{"book":0}`, `{"book":1,"moves":[{"print":1},{"cast":9}]}`)
+  tab.store(:local, "enough-type-game", text)
+  tab.reload()
+  expect text_of(tab, "#turn, #printed, #purse") == "Turn 1 of 24 | 0 of 15 | 150"
+}
+
+test "Undo refunds a carving and then a mold, but never reopens a turn" {
+  tab = open_tab("/")
+  stock_up(tab)
+  expect tab.is_disabled("Undo")
+  pour(tab, 1)
+  press_page(tab, 2)
+  expect text_of(tab, "#purse") == "37"
+  tab.click("Undo")
+  expect text_of(tab, "#purse") == "45"
+  tab.click("Undo")
+  expect text_of(tab, "#purse") == "55" and tab.is_disabled("Undo")
+
+  pour(tab, 4)
+  press_page(tab, 1)
+  expect tab.is_disabled("Undo")
+}
