@@ -47,6 +47,10 @@ pub data Service { id: PieceId, symbol: Symbol, uses: Size }
 // A mold that was poured. A turn has at most one, so the turn tells them apart.
 pub data Purchase { key turn: Int, pieces: List<Service> }
 
+pub fn Purchase.symbols(self) -> List<Symbol> { @pieces.map(piece => piece.symbol) }
+
+pub fn Purchase.has(self, id: PieceId) -> Bool { @pieces.any(piece => piece.id == id) }
+
 pub fn Purchase.cost(self) -> Int { @pieces.size * bronze_price }
 
 pub fn Purchase.earnings(self) -> Int { @pieces.sum(piece => piece.uses) * symbol_pay }

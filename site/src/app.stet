@@ -3,21 +3,33 @@ import ./desk { Desk }
 import ./foundry { Foundry }
 import ./masthead { Masthead }
 import ./press { Press }
+import ./session
+import ./shelf { Shelf }
 import ./type_case { TypeCase }
+import ./verdict { Verdict }
 
 view Page() {
   <main class="workshop dark">
     <Masthead/>
-    <div class="benches">
-      <Foundry/>
-      <Desk/>
-    </div>
-    <div class="benches lower">
-      <TypeCase/>
-      <div class="aside">
-        <Press/>
-        <Counsel/>
-      </div>
-    </div>
+    if session.game.is_over() { <Ending/> } else { <Workshop/> }
   </main>
+}
+
+view Workshop() {
+  <div class="benches">
+    <Foundry/>
+    <Desk/>
+  </div>
+  <div class="benches lower">
+    <TypeCase/>
+    <div class="aside">
+      <Press/>
+      <Counsel/>
+    </div>
+  </div>
+}
+
+view Ending() {
+  <Verdict/>
+  <div class="benches"><Shelf/></div>
 }

@@ -29,3 +29,13 @@ pub fn stock_up(tab: BrowserTab) {
   pour(tab, 3)  // gate moon moon boat
   pour(tab, 2)  // gate rain boat
 }
+
+// Stocks up, prints page 3 on turn 7, page 1 on turn 8 and page 2 on turn 11, and lets time run
+// out. That takes a wooden Peak, Bell and Knot.
+pub fn play_short_game(tab: BrowserTab) {
+  stock_up(tab)
+  for number in [3, 1, 1] { press_page(tab, number) }
+  wait_turns(tab, 2)
+  for number in [2, 2] { press_page(tab, number) }
+  wait_turns(tab, 13)
+}

@@ -17,14 +17,14 @@ table ink(mark: Mark) -> Literal {
   :lacking    => "lacking"
 }
 
-// Without marks, the whole page is in plain ink.
-pub view Sheet(page: Page, marks: [Mark] = []) {
+// Without marks, the whole page is in plain ink. `lit` says which places to highlight.
+pub view Sheet(page: Page, marks: [Mark] = [], lit: [Bool] = []) {
   <svg class="sheet" viewBox="0 0 168 204" role="img" aria-label={symbols.describe(page.symbols)}>
     <rect class="frame" x="10" y="10" width="148" height="184"/>
     <path class="rules" d="M60 10 V194 M108 10 V194 M13.5 13.5 H154.5 V190.5 H13.5 Z"/>
     for at, symbol in page.symbols key at {
       mark = marks.get(at) else Mark.bronze
-      <g class="place {ink(mark)}" transform={placement(at)}>
+      <g class="place {ink(mark)}" class.lit={lit.get(at) == true} transform={placement(at)}>
         <rect x="1" y="1" width="38" height="38" rx="4"/>
         <Glyph symbol={symbol}/>
         if mark == :wood {

@@ -1,0 +1,38 @@
+import test_tabs { css, open_tab }
+import ./playing { play_short_game, text_of, wait_turns }
+
+with test_tabs
+
+test "the shelf has the printed pages, with their wood showing" {
+  tab = open_tab("/")
+  play_short_game(tab)
+  expect [1, 2, 3].map(page => tab.count(css("#shelf-{page} .crisp"))) == [6, 9, 8]
+  expect [1, 2, 3].map(page => tab.count(css("#shelf-{page} .rough"))) == [1, 2, 0]
+  expect tab.count(css(".gap")) == 12
+}
+
+test "each purchase shows its pieces' work and its profit" {
+  tab = open_tab("/")
+  play_short_game(tab)
+  expect text_of(tab, "#purchase-2 text") == "2 | 2 | 2"
+  expect text_of(tab, "#purchase-5 text") == "1 | 2 | 1 | 1"
+  expect text_of(tab, ".trees b") == "+2 | +3 | −5 | −9 | −5 | −12"
+  expect text_of(tab, ".earned small") == "Turn 1 | Turn 2"
+  expect text_of(tab, "#earned").starts_with("2 of 6 earned their metal.")
+}
+
+test "choosing a purchase lights up what it printed, until it's chosen again" {
+  tab = open_tab("/")
+  play_short_game(tab)
+  tab.click(css("#purchase-5"))
+  expect text_of(tab, "#story") == "Turn 5: 1 Gate, 2 Moon, 1 Boat. It cost 20 and earned 15."
+  expect [1, 2, 3].map(page => tab.count(css("#shelf-{page} .lit"))) == [3, 2, 0]
+  tab.click(css("#purchase-5"))
+  expect tab.count(css(".lit")) == 0
+}
+
+test "a game of nothing but waiting ends with a bare shelf" {
+  tab = open_tab("/")
+  wait_turns(tab, 24)
+  expect tab.count(css(".gap")) == 15 and text_of(tab, "#earned") == "You poured no bronze."
+}
