@@ -15,9 +15,14 @@ pub fn piece_count(shop: Shop, material: Material) -> Size {
   shop.pieces.count(piece => piece.material == material)
 }
 
-pub fn casting_costs(shop: Shop) -> Int { piece_count(shop, :bronze) * bronze_price }
+table price(material: Material) -> Int {
+  :bronze => bronze_price
+  :wood   => carving_price
+}
 
-pub fn carving_costs(shop: Shop) -> Int { piece_count(shop, :wood) * carving_price }
+pub fn costs(shop: Shop, material: Material) -> Int {
+  piece_count(shop, material) * price(material)
+}
 
 pub fn takings(shop: Shop) -> Int { shop.prints.sum(print => pay_for(shop, print.pieces)) }
 
@@ -26,7 +31,20 @@ pub fn bonus(shop: Shop) -> Int {
 }
 
 pub fn purse(shop: Shop) -> Int {
-  starting_purse + takings(shop) + bonus(shop) - casting_costs(shop) - carving_costs(shop)
+  starting_purse + takings(shop) + bonus(shop) - costs(shop, :bronze) - costs(shop, :wood)
+}
+
+// The purse at the start, and after each turn that has ended.
+pub fn history(shop: Shop) -> List<Int> {
+  List.filled_by(shop.turn, turn => purse_after(shop, turn))
+}
+
+fn purse_after(shop: Shop, turn: Int) -> Int {
+  later_prints = shop.prints.filter(print => print.turn > turn)
+  later_pieces = shop.pieces.filter(piece => piece.made_on > turn)
+  later_bonus = if later_prints.is_empty() { 0 } else { bonus(shop) }
+  earned_since = later_prints.sum(print => pay_for(shop, print.pieces)) + later_bonus
+  purse(shop) - earned_since + later_pieces.sum(piece => price(piece.material))
 }
 
 pub fn mold_price(mold: book.Mold) -> Int { mold.symbols.size * bronze_price }

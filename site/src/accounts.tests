@@ -16,7 +16,7 @@ test "bronze costs 5 and is paid 3, while wood costs 4 and is paid nothing" {
 
   // The wood is still there, so it isn't paid for again.
   print_and_rest(edit shop, "bell moon")
-  expect purse(shop) == 141
+  expect purse(shop) == 141 and history(shop) == [150, 138, 138, 138, 141, 141, 141]
 }
 
 test "a later purchase is credited only when the earlier ones aren't enough" {
@@ -39,5 +39,5 @@ test "the bonus comes with the fifteenth page" {
   for _ in 1..=14 { print_and_rest(edit shop, "eye") }
   expect purse(shop) == 146
   print_and_rest(edit shop, "eye")
-  expect purse(shop) == 166
+  expect purse(shop) == 166 and history(shop).ends_with([146, 166, 166, 166])
 }

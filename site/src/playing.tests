@@ -39,3 +39,14 @@ pub fn play_short_game(tab: BrowserTab) {
   for number in [2, 2] { press_page(tab, number) }
   wait_turns(tab, 13)
 }
+
+pub fn follow_advice(tab: BrowserTab) {
+  advice = text_of(tab, "#advice")
+  if advice.starts_with("I'd pour") {
+    tab.click(css(".mold:has(.best)"))
+  } else if advice.cut_text("page ").1 is some(rest) {
+    press_page(tab, rest.cut('.').0.to_int() else panic("she named no page"))
+  } else {
+    wait_turns(tab, 1)
+  }
+}

@@ -1,5 +1,6 @@
 // The game that's being played, which is kept in the browser.
 import storage
+import ./book { BookNumber }
 import ./game as rules { Move }
 import ./journal { Journal }
 
@@ -8,6 +9,7 @@ const first_book = 1377
 
 live saved = storage.slot("enough-type-game", Journal { book: first_book })
 
+pub live book_number: BookNumber = @saved.value.book
 pub live game = @saved.value.replay()
 
 // A move puts a new choice under the pointer, so the second click of a double click is ignored.

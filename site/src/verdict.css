@@ -7,6 +7,7 @@
 }
 
 h2 { margin: 0; outline: none; color: var(--bronze); font-size: 2rem; line-height: 1.1; scroll-margin: 12rem; }
+p { margin: 0.5rem 0 0.75rem; }
 
 dl { display: block; margin: 0; }
 dl div { display: flex; justify-content: space-between; gap: 1rem; }

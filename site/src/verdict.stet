@@ -1,10 +1,15 @@
 // How the game ended, and where the coins went.
 import ./accounts
+import ./advisor
+import ./book { Book }
+import ./game { Game }
+import ./purse_chart { PurseChart }
 import ./session
 import ./wording
 
 pub view Verdict() {
   live left = session.game.pages_left()
+  live rival = advisor.play_out(Game(Book(session.book_number)))
 
   <section class="panel verdict">
     <div>
@@ -15,8 +20,10 @@ pub view Verdict() {
           "Time ran out with {@left.with_noun("page", "pages")} to go"
         }
       </h2>
+      <p id="comparison">{comparison(session.game.purse(), @rival.purse())}</p>
     </div>
     <Statement/>
+    <PurseChart yours={accounts.history(session.game.shop)} hers={accounts.history(@rival.shop)}/>
   </section>
 }
 
@@ -28,11 +35,11 @@ view Statement() {
     <Line label="Pages printed ({@shop.prints.size})" coins={accounts.takings(@shop)}/>
     <Line
       label="Bronze cast ({accounts.piece_count(@shop, :bronze)})"
-      coins={-accounts.casting_costs(@shop)}
+      coins={-accounts.costs(@shop, :bronze)}
     />
     <Line
       label="Wood carved ({accounts.piece_count(@shop, :wood)})"
-      coins={-accounts.carving_costs(@shop)}
+      coins={-accounts.costs(@shop, :wood)}
     />
     <Line label="Bonus for a whole book" coins={accounts.bonus(@shop)}/>
     <div class="total">
@@ -45,4 +52,17 @@ view Line(label: Str, coins: Int) {
   <div>
     <dt>{label}</dt><dd class.gain={coins > 0} class.loss={coins < 0}>{wording.signed(coins)}</dd>
   </div>
+}
+
+fn comparison(yours: Int, hers: Int) -> Text {
+  gap = (yours - hers).abs().with_noun("coin", "coins")
+  standing = if yours > hers {
+    "You beat her by {gap}."
+  } else if yours < hers {
+    "She beat you by {gap}."
+  } else {
+    "You matched her exactly."
+  }
+
+  "With the same pages and the same molds, the advisor closed on {wording.number(hers)}. {standing}"
 }

@@ -1,5 +1,5 @@
 import test_tabs { css, open_tab }
-import ./playing { play_short_game, text_of }
+import ./playing { follow_advice, play_short_game, text_of }
 
 test "the statement adds up" with test_tabs {
   tab = open_tab("/")
@@ -8,4 +8,26 @@ test "the statement adds up" with test_tabs {
   expect tab.texts(css(".verdict dt"))[1..4]
     == ["Pages printed (3)", "Bronze cast (19)", "Wood carved (3)"]
   expect text_of(tab, ".verdict dd") == "150 | +69 | −95 | −12 | 0 | 112"
+}
+
+expect comparison(11, 10).ends_with("closed on 10. You beat her by 1 coin.")
+
+test "the chart and the verdict compare the player with the advisor" with test_tabs {
+  tab = open_tab("/")
+  play_short_game(tab)
+  expect text_of(tab, "#comparison").ends_with("closed on 304. She beat you by 192 coins.")
+
+  // Her 304 coins are at the top, where y is 8, and 0 is at 118. So 150 is at 63, and 112 at 77.
+  yours = tab.attribute(css("polyline.yours"), "points") else ""
+  expect yours.starts_with("30,63 43,67 ") and yours.ends_with(" 342,77")
+  expect (tab.attribute(css("polyline.hers"), "points") else "").ends_with(",8")
+}
+
+test "doing all that the advisor says binds the book, and matches her" with test_tabs {
+  tab = open_tab("/")
+  tab.click("Ask her advice")
+  while tab.count(css(".verdict")) == 0 { follow_advice(tab) }
+  expect tab.is_visible("The book is bound") and text_of(tab, "#printed") == "15 of 15"
+  expect text_of(tab, ".verdict dd").ends_with("+20 | 304")
+  expect text_of(tab, "#comparison").ends_with("You matched her exactly.")
 }
