@@ -24,10 +24,9 @@ pub fn appraise(game: Game, mold: Mold) -> Int {
 // What the shop would gain from its first extra piece of a symbol, or its second, and so on. The
 // piece is paid whenever the other bronze runs out, and saves a carving if the wood ever does too.
 fn piece_gain(game: Game, forecast: Forecast, symbol: Symbol, extra: Int) -> F64 {
-  owned = game.shop.pieces.filter(piece => piece.symbol == symbol)
-  bronze = owned.count(piece => piece.material == :bronze)
+  (bronze, wood) = (game.shop.owned(symbol, :bronze), game.shop.owned(symbol, :wood))
   uses = runs_needing(game, forecast, symbol, bronze + extra)
-  carvings = min(runs_needing(game, forecast, symbol, owned.size + extra), 1.0)
+  carvings = min(runs_needing(game, forecast, symbol, bronze + wood + extra), 1.0)
   uses * F64(symbol_pay) + carvings * F64(carving_price) - F64(bronze_price)
 }
 
@@ -44,8 +43,7 @@ fn runs_needing(game: Game, forecast: Forecast, symbol: Symbol, copies: Int) -> 
 // The pieces that it takes to print any one page on the desk now, or all that there's time for.
 fn desk_demand(game: Game, symbol: Symbol) -> Int {
   needs = game.desk().map(page => symbol.count_in(page.symbols)).sorted()
-  owned = game.shop.pieces.count(piece => piece.symbol == symbol)
-  tied_up = owned - game.shop.free_pieces(symbol).size
+  tied_up = game.shop.waits_for(symbol).size
   max(tied_up + (needs.last() else 0), needs.last_items(game.printing_turns_left()).sum())
 }
 

@@ -1,3 +1,4 @@
+import ./census { Census }
 import ./counsel { Counsel }
 import ./desk { Desk }
 import ./foundry { Foundry }
@@ -32,4 +33,5 @@ view Workshop() {
 view Ending() {
   <Verdict/>
   <div class="benches"><Shelf/></div>
+  <Census/>
 }

@@ -30,6 +30,12 @@ pub fn Game.purse(self) -> Int { accounts.purse(@shop) }
 
 pub fn Game.sample(self) -> List<Page> { @book.sample }
 
+// The book is opened only when the game is over.
+pub fn Game.whole_text(self) -> List<Symbol>? {
+  if not @is_over() { return none }
+  @book.pages.flat_map(page => page.symbols)
+}
+
 pub fn Game.offer(self) -> List<Mold> { @book.offers.get(@shop.turn - 1) else [] }
 
 fn Game.arrived_pages(self) -> List<Page> {

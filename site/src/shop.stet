@@ -53,6 +53,10 @@ spec fn are_apart(earlier: Print, later: Print) -> Bool {
 
 pub fn Shop.new() -> Shop { Shop {} }
 
+pub fn Shop.owned(self, symbol: Symbol, material: Material) -> Size {
+  @pieces.count(piece => piece.symbol == symbol and piece.material == material)
+}
+
 pub fn Shop.is_free(self, id: PieceId) -> Bool {
   claim result == not any print in @prints { print.pieces.has(id) and 0 <= @turn - print.turn <= 2 }
 
