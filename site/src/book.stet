@@ -3,6 +3,7 @@
 import random { Rng }
 import ./symbols { Symbol }
 
+pub const book_count = 9999
 pub const sample_count = 3
 pub const page_count = 15
 pub const last_turn = 24
@@ -13,7 +14,7 @@ const molds_per_offer = 4
 // How often the symbols are written, in percent. Each book deals these out in its own order.
 const frequencies = [28.0, 19.0, 13.0, 10.0, 8.0, 6.0, 5.0, 4.0, 3.0, 2.0, 1.0, 1.0]
 
-pub type BookNumber = Int where 1 <= it <= 9999, "Choose a number from 1 to 9999."
+pub type BookNumber = Int where 1 <= it <= book_count, "Choose a number from 1 to 9999."
 
 pub data Page { key number: Int, symbols: List<Symbol> }
 

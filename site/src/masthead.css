@@ -1,5 +1,6 @@
 .masthead { display: flex; flex-wrap: wrap; align-items: center; gap: 0.25rem 1.5rem; }
 hgroup { flex: 1; }
+.tools { display: flex; gap: 0.4rem; }
 h1 { margin: 0; font-size: clamp(1.25rem, 4vw, 1.7rem); line-height: 1.15; }
 hgroup p { margin: 0; color: var(--faded); font-size: 0.9rem; font-style: italic; }
 

@@ -1,14 +1,19 @@
 // The title, and how the game stands.
 import ./book { last_turn, page_count }
 import ./game { stocking_turns }
+import ./library { Library }
 import ./session
 import ./wording
 
 pub view Masthead() {
+  var is_choosing = false
+
   <header class="masthead">
     <hgroup>
       <h1>"Enough Type for the Page"</h1>
-      <p>"Cast bronze type for a book that you've only sampled."</p>
+      <p>
+        <span id="book">"Book {session.book_number}"</span>" · A game of bronze, wood and guesswork"
+      </p>
     </hgroup>
     <dl aria-live="polite" aria-atomic="true">
       if not session.game.is_over() {
@@ -21,7 +26,11 @@ pub view Masthead() {
       </div>
       <div><dt>"Coins"</dt><dd id="purse"><Coin/>{wording.number(session.game.purse())}</dd></div>
     </dl>
+    <div class="tools">
+      <button class="small" on.click={@is_choosing = true}>"New book"</button>
+    </div>
   </header>
+  if @is_choosing { <Library on.close={@is_choosing = false}/> }
 }
 
 view TurnTrack() {

@@ -1,6 +1,6 @@
 // The game that's being played, which is kept in the browser.
 import storage
-import ./book { BookNumber }
+import ./book { BookNumber, book_count }
 import ./game as rules { Move }
 import ./journal { Journal }
 
@@ -19,3 +19,10 @@ pub fn play(move: Move, click: PointerEvent) {
 }
 
 pub fn take_back() { @saved.change(it => it.take_back()) }
+
+pub fn start(number: BookNumber) { @saved.set(Journal { book: number }) }
+
+// Any book but the one that's open.
+pub fn another_book() -> BookNumber {
+  (@book_number + Random.below(book_count - 1)) % book_count + 1
+}

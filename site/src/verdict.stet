@@ -1,7 +1,7 @@
 // How the game ended, and where the coins went.
 import ./accounts
 import ./advisor
-import ./book { Book }
+import ./book { Book, BookNumber }
 import ./game { Game }
 import ./purse_chart { PurseChart }
 import ./session
@@ -21,10 +21,21 @@ pub view Verdict() {
         }
       </h2>
       <p id="comparison">{comparison(session.game.purse(), @rival.purse())}</p>
+      <div class="row">
+        <button class="primary" on.click={restart(session.another_book(), event)}>
+          "Print another book"
+        </button>
+        <button on.click={restart(session.book_number, event)}>"Try this one again"</button>
+      </div>
     </div>
     <Statement/>
     <PurseChart yours={accounts.history(session.game.shop)} hers={accounts.history(@rival.shop)}/>
   </section>
+}
+
+// These buttons can appear under a double click on the last move, which mustn't clear the shelf.
+fn restart(number: BookNumber, click: PointerEvent) {
+  if click.click_count <= 1 { session.start(number) }
 }
 
 view Statement() {

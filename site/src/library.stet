@@ -1,0 +1,32 @@
+// Choosing a book by its number.
+import widgets/dialog
+import ./book { BookNumber, book_count }
+import ./session
+
+pub view Library(on.close) {
+  var number: BookNumber? = session.another_book()
+
+  fn start() {
+    session.start(@number else return)
+    on.close()
+  }
+
+  <dialog.Dialog aria-label="Start a new book" on.close={on.close()}>
+    <form on.submit={start()}>
+      <h2>"Start a new book"</h2>
+      <p>"A number always gives the same pages and molds, so a friend can play your book too."</p>
+      <label>
+        "Book number"
+        <input inputmode="numeric" value={edit @number}/>
+        <small>"From 1 to {book_count}"</small>
+      </label>
+      if session.game.shop.turn > 1 and not session.game.is_over() {
+        <p class="loss">"This gives up your game of book {session.book_number}."</p>
+      }
+      <footer>
+        <button type="button" on.click={on.close()}>"Cancel"</button>
+        <button class="primary" disabled={@number is none}>"Start"</button>
+      </footer>
+    </form>
+  </dialog.Dialog>
+}
