@@ -2,6 +2,7 @@ import ./census { Census }
 import ./counsel { Counsel }
 import ./desk { Desk }
 import ./foundry { Foundry }
+import ./guidance { Prompt }
 import ./masthead { Masthead }
 import ./press { Press }
 import ./session
@@ -17,6 +18,7 @@ view Page() {
 }
 
 view Workshop() {
+  <Prompt/>
   <div class="benches">
     <Foundry/>
     <Desk/>

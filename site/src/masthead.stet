@@ -1,11 +1,13 @@
 // The title, and how the game stands.
 import ./book { last_turn, page_count }
 import ./game { stocking_turns }
+import ./guidance { Rules }
 import ./library { Library }
 import ./session
 import ./wording
 
 pub view Masthead() {
+  var is_reading = false
   var is_choosing = false
 
   <header class="masthead">
@@ -27,9 +29,11 @@ pub view Masthead() {
       <div><dt>"Coins"</dt><dd id="purse"><Coin/>{wording.number(session.game.purse())}</dd></div>
     </dl>
     <div class="tools">
+      <button class="small" on.click={@is_reading = true}>"How to play"</button>
       <button class="small" on.click={@is_choosing = true}>"New book"</button>
     </div>
   </header>
+  if @is_reading { <Rules on.close={@is_reading = false}/> }
   if @is_choosing { <Library on.close={@is_choosing = false}/> }
 }
 

@@ -9,6 +9,8 @@
   color: var(--ink);
 }
 
+.swatch { width: 1.65rem; border-radius: 2px; background: var(--paper); color: var(--ink); }
+
 .frame, .rules { fill: none; stroke: var(--ink); }
 .frame { stroke-width: 2.2; }
 .rules { stroke-width: 0.6; opacity: 0.6; }

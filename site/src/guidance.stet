@@ -1,0 +1,76 @@
+// What to do next, what the inks mean, and the rules in full.
+import widgets/dialog
+import ./accounts { binding_bonus, bronze_price, carving_price, symbol_pay }
+import ./book { last_turn, page_count }
+import ./game { Game, stocking_turns }
+import ./marks { Mark }
+import ./session
+import ./sheet { Swatch }
+
+pub view Prompt() {
+  <div class="prompt">
+    <p id="prompt">{prompt(session.game)}</p>
+    if not session.game.is_stocking() { <Legend/> }
+  </div>
+}
+
+fn prompt(game: Game) -> Text {
+  if game.is_stocking() {
+    return "Stock up for a book of {page_count} pages. Study the sample, then pour a mold. "
+      + "A piece earns {symbol_pay} coins each time it prints, and is then tied up for two turns."
+  }
+
+  (pages, turns) = (game.pages_left(), game.printing_turns_left())
+  work = "{pages.with_noun("page", "pages")} to print in {turns.with_noun("turn", "turns")}"
+  if turns > pages {
+    "{work}, so you have {turns - pages} to spare."
+  } else if turns == pages {
+    "{work}. Wait now, and the book won't be finished."
+  } else {
+    "{work}. The book can't be finished, so print what pays."
+  }
+}
+
+view Legend() {
+  <ul class="legend">
+    <Meaning mark={:bronze} label="Bronze"/>
+    <Meaning mark={:wood} label="Wood"/>
+    <Meaning mark={:tied_up(2)} label="Back in 2 turns"/>
+    <Meaning mark={:lacking} label="Missing"/>
+  </ul>
+}
+
+view Meaning(mark: Mark, label: Str) { <li><Swatch mark={mark}/>{label}</li> }
+
+pub view Rules(on.close) {
+  <dialog.Dialog aria-label="How to play" on.close={on.close()}>
+    <h2 tabindex="-1" autofocus>"How to play"</h2>
+    <p>
+      "Print a book of {page_count} pages in {last_turn} turns, and end with more coins than the "
+      "advisor would. For the first {stocking_turns} turns you can only stock up, going by a sample."
+    </p>
+    <ol>
+      <li>
+        <b>"Pour "</b>
+        "one mold a turn, or none, at {bronze_price} coins a piece. A red dot marks a piece that a "
+        "page on the desk is short of."
+      </li>
+      <li>
+        <b>"Carve "</b>
+        "what a page still lacks, at {carving_price} coins a piece, on credit if need be. You keep "
+        "the wood, but what it prints is never paid for."
+      </li>
+      <li>
+        <b>"Print "</b>
+        "one page, or wait. Every symbol needs its own free piece, counting repeats, and each one "
+        "in bronze pays {symbol_pay} coins. That type is then tied up for the next two turns."
+      </li>
+    </ol>
+    <Legend/>
+    <p>
+      "A piece earns its metal on its second page, and the whole book brings a bonus of "
+      "{binding_bonus}."
+    </p>
+    <footer><button class="primary" on.click={on.close()}>"Back to work"</button></footer>
+  </dialog.Dialog>
+}
