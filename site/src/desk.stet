@@ -3,6 +3,7 @@ import ./accounts
 import ./book { Page }
 import ./game { Move, stocking_turns }
 import ./marks
+import ./pointing
 import ./session
 import ./sheet { Sheet }
 
@@ -28,13 +29,15 @@ pub view Desk() {
     <ul>
       if session.game.is_stocking() {
         for page in session.game.sample() {
-          <li><Sheet page={page}/><p><b>"Sample {page.number}"</b></p></li>
+          <li><Sheet page={page} lit={lit_places(page)}/><p><b>"Sample {page.number}"</b></p></li>
         }
       }
       for page in session.game.desk() { <WaitingPage page={page}/> }
     </ul>
   </section>
 }
+
+fn lit_places(page: Page) -> List<Bool> { page.symbols.map(symbol => pointing.is_lit(symbol)) }
 
 view WaitingPage(page: Page) {
   live page_marks = marks.of_waiting(session.game.shop, page)
@@ -44,7 +47,7 @@ view WaitingPage(page: Page) {
   live move: Move = if @short == 0 { :print(page.number) } else { :carve(page.number) }
 
   <li id="page-{page.number}">
-    <Sheet page={page} marks={@page_marks}/>
+    <Sheet page={page} marks={@page_marks} lit={lit_places(page)}/>
     <p id="state-{page.number}">
       <b>"Page {page.number}"</b>" "<span>{marks.summary(@page_marks)}</span>
     </p>

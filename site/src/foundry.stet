@@ -5,6 +5,7 @@ import ./book { Mold, Page }
 import ./casting { Casting }
 import ./counsel
 import ./marks
+import ./pointing
 import ./session
 import ./symbols
 import ./wording
@@ -36,6 +37,13 @@ view MoldButton(index: Int, mold: Mold) {
   live pages: List<Page> = if session.game.has_cast() { [] } else { session.game.desk() }
   live needed = marks.needed_pieces(session.game.shop, @pages, mold)
 
+  // The next offer may appear under the pointer, and its preview would look like what was just
+  // cast.
+  fn pour(click: PointerEvent) {
+    pointing.leave()
+    session.play(:cast(index), click)
+  }
+
   <button
     id="mold-{index + 1}"
     class="plain mold"
@@ -43,7 +51,9 @@ view MoldButton(index: Int, mold: Mold) {
     aria-label="Pour {symbols.describe(mold.symbols)} for {@price} coins"
     aria-describedby="gaps-{index + 1} appraisal-{index + 1}"
     aria-disabled={not session.game.can_cast(mold)}
-    on.click={session.play(:cast(index), event)}
+    on.click={pour(event)}
+    on.pointermove={pointing.enter(:mold(index))}
+    on.pointerleave={pointing.leave()}
   >
     <span class="sand" key={session.game.shop.turn}>
       <Casting pieces={mold.symbols}>

@@ -24,6 +24,9 @@ li {
   transition: background 0.2s;
 }
 
+li.lit { background: #40300f; }
+.preview { opacity: 0.4; }
+
 h3 { display: flex; flex-wrap: wrap; align-items: center; gap: 0 0.2rem; margin: 0; font-size: 0.9rem; }
 h3 small { margin-left: auto; color: var(--faded); font-size: 0.8rem; font-weight: normal; }
 

@@ -2,6 +2,7 @@
 import ./counsel
 import ./forecast { Forecast }
 import ./glyphs { Block, Sign }
+import ./pointing
 import ./session
 import ./symbols { Symbol }
 import ./wording
@@ -27,7 +28,12 @@ view Compartment(symbol: Symbol) {
   live free = session.game.shop.free_pieces(symbol)
   live waits = session.game.shop.waits_for(symbol)
 
-  <li id="case-{symbol.name}">
+  <li
+    id="case-{symbol.name}"
+    class.lit={pointing.is_lit(symbol)}
+    on.pointerenter={pointing.enter(:compartment(symbol))}
+    on.pointerleave={pointing.leave()}
+  >
     <h3>
       <Sign symbol={symbol}/>
       "{symbol.label} "
@@ -44,6 +50,9 @@ view Compartment(symbol: Symbol) {
         <span class="away" role="img" aria-label="back in {turns.with_noun("turn", "turns")}">
           "{turns}"
         </span>
+      }
+      for _ in 0..symbol.count_in(pointing.preview) {
+        <svg class="preview" viewBox="0 0 40 44" aria-hidden="true"><Block symbol={symbol}/></svg>
       }
     </div>
     <Demand symbol={symbol}/>
