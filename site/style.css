@@ -31,7 +31,7 @@ body {
 .workshop {
   display: grid;
   grid-template-columns: minmax(0, 1fr);
-  gap: 0.75rem;
+  gap: 0.6rem;
   max-width: 82rem;
   margin-inline: auto;
   padding: 0.75rem clamp(0.5rem, 2vw, 1.25rem);
@@ -39,7 +39,7 @@ body {
   color: inherit;
 }
 
-button:not(.primary, .plain, .ghost) {
+button:not(.primary, .plain, th *) {
   background: #45352699;
   color: var(--paper);
 
@@ -56,16 +56,17 @@ button:not(.primary, .plain, .ghost) {
 
   > header {
     display: flex;
-    flex-wrap: wrap;
     align-items: center;
-    gap: 0.1rem 0.75rem;
+    gap: 0.6rem;
     min-height: 2rem;
     margin-bottom: 0.5rem;
 
-    h2 { margin: 0; color: var(--bronze); font-size: 1.15rem; }
-    p { flex: 1 1 11rem; margin: 0; color: var(--faded); font-size: 0.9rem; line-height: 1.2; }
+    h2 { margin: 0; color: var(--bronze); font-size: 1.15rem; white-space: nowrap; }
+    p { flex: 1; margin: 0; color: var(--faded); font-size: 0.9rem; line-height: 1.2; }
   }
 }
+
+dialog { border: 1px solid #5a3d25; background: var(--bench); color: var(--paper); }
 
 .gain { color: var(--gain); }
 .loss { color: var(--loss); }

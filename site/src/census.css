@@ -1,4 +1,5 @@
-.census { --background: var(--bench); --card: var(--bench); --foreground: var(--paper); --border: var(--edge); }
+.census :global(table :is(th, td)) { height: auto; padding-block: 0.2rem; background: var(--bench); }
+
 .estimate, .actual { display: flex; align-items: center; justify-content: end; }
 .estimate { color: var(--gain); }
 .actual { color: var(--bronze); }
@@ -7,4 +8,8 @@ b { flex: none; width: 3.2rem; font-weight: normal; }
 
 @media (width < 56rem) {
   i { display: none; }
+  b { width: auto; }
+  .census :global(table :is(th, td)) { padding-inline: 0.15rem; font-size: 0.8rem; }
+  .census :global(th button) { gap: 0; margin: 0; padding-inline: 0; }
+  .census :global(th:not([aria-sort$="ending"]) svg) { display: none; }
 }

@@ -37,11 +37,11 @@ fn entries(game: Game) -> List<Entry> {
 pub view Census() {
   live columns = [
     data_table.column("name", "Symbol"),
-    data_table.column("estimate", "Estimate from the sample"),
-    data_table.column("share", "Share of the book"),
-    data_table.column("written", "Times written"),
-    data_table.column("bronze", "Bronze cast"),
-    data_table.column("wood", "Wood carved"),
+    data_table.column("estimate", "Estimate"),
+    data_table.column("share", "Actual"),
+    data_table.column("written", "Count"),
+    data_table.column("bronze", "Bronze"),
+    data_table.column("wood", "Wood"),
   ]
   live table =
     data_table.table(entries(session.game), entry => entry.name, @columns, default_sort: "-share")
@@ -49,7 +49,7 @@ pub view Census() {
   <section class="panel census">
     <header>
       <h2>"What the book held"</h2>
-      <p>"How far could you trust the sample?"</p>
+      <p>"The estimate from the sample, the truth, and the type that you made."</p>
     </header>
     <data_table.Table table={@table} label="Symbols" cards={false} class="pin-first">
       view cell(entry, field) {

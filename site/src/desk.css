@@ -1,3 +1,5 @@
+.desk { container-type: inline-size; }
+
 ul {
   display: grid;
   grid-template-columns: repeat(3, minmax(0, 12.5rem));
@@ -10,13 +12,13 @@ ul {
 
 li { display: flex; flex-direction: column; gap: 0.35rem; margin: 0; animation: arrive 0.45s ease-out; }
 li p { flex: 1; margin: 0; font-size: 0.9rem; line-height: 1.3; text-align: center; }
-li p span { margin-left: 0.2rem; color: var(--faded); }
+li p span { display: inline-block; margin-left: 0.2rem; color: var(--faded); }
 li button { flex-wrap: wrap; gap: 0 0.4rem; height: auto; padding-inline: 0.25rem; }
 li button small { color: var(--faded); }
 
-@media (width < 40rem) {
+@container (width < 35rem) {
   li p span { display: block; margin: 0; font-size: 0.8rem; }
-  li button { min-height: 3.2rem; font-size: 0.9rem; }
+  li button { align-content: center; min-height: 2.6rem; font-size: 0.9rem; line-height: 1.15; }
 }
 
 @keyframes arrive {

@@ -15,7 +15,7 @@ pub view Desk() {
         <p>"All you know of the book until turn {stocking_turns + 1}."</p>
       } else {
         <h2>"The desk"</h2>
-        <p>"Print one page to end the turn."</p>
+        <p>"Printing ends the turn."</p>
         <button
           class="small"
           disabled={not session.game.can_take_back()}

@@ -1,5 +1,8 @@
+.foundry { display: flex; flex-direction: column; }
+
 .molds {
   display: grid;
+  flex: 1;
   grid-template-columns: repeat(4, minmax(0, 9.5rem));
   justify-content: space-around;
   gap: clamp(0.3rem, 1vw, 0.6rem);
@@ -38,11 +41,12 @@
   position: absolute;
   right: 2px;
   bottom: -1px;
-  min-width: 2.2rem;
+  min-width: 2.2em;
   border-radius: 2px;
   background: var(--paper);
   box-shadow: 0 1px 4px #000a;
   color: var(--ink);
+  font-size: clamp(0.8rem, 1.3vw, 1rem);
   font-weight: bold;
   line-height: 1.3;
   rotate: -5deg;

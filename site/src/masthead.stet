@@ -14,7 +14,8 @@ pub view Masthead() {
     <hgroup>
       <h1>"Enough Type for the Page"</h1>
       <p>
-        <span id="book">"Book {session.book_number}"</span>" · A game of bronze, wood and guesswork"
+        <span id="book">"Book {session.book_number}"</span>
+        <span class="tagline">" · A game of bronze, wood and guesswork"</span>
       </p>
     </hgroup>
     <dl aria-live="polite" aria-atomic="true">

@@ -27,4 +27,4 @@
 .tied-up rect { fill: #3f6c941a; stroke: currentColor; stroke-width: 0.8; }
 .lacking { color: var(--seal); }
 .lacking rect { fill: #bd352414; stroke: currentColor; stroke-dasharray: 3 2.5; }
-.place.lit rect { fill: #f5b731; }
+.place.lit rect { fill: #f7cb63; }

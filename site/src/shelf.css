@@ -35,14 +35,14 @@ li span {
 
 #story { margin: 0.6rem 0 0; font-style: italic; text-align: center; }
 
-.trees { display: grid; grid-template-columns: repeat(auto-fill, minmax(min(5.5rem, 22%), 1fr)); gap: 0.5rem; }
+.trees { display: grid; grid-template-columns: repeat(auto-fill, minmax(min(4.7rem, 22%), 1fr)); gap: 0.35rem; }
 
 button {
   display: flex;
   flex-direction: column;
   align-items: center;
   gap: 0.15rem;
-  padding: 0.25rem;
+  padding: 0.25rem 0.1rem;
   border: 1px solid var(--edge);
   border-radius: var(--radius);
   background: #1d1510;

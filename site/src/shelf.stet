@@ -22,7 +22,7 @@ pub view Shelf() {
           "You poured no bronze."
         } else {
           earned = @purchases.count(purchase => purchase.earned_its_metal())
-          "{earned} of {@purchases.size} earned their metal. Each piece shows its pages printed."
+          "{earned} of {@purchases.size} earned their metal. The circles count pages printed."
         }
       </p>
     </header>

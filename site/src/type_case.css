@@ -17,7 +17,7 @@ li {
   flex-direction: column;
   gap: 0.2rem;
   margin: 0;
-  padding: 0.3rem 0.4rem;
+  padding: 0.25rem 0.35rem;
   border-radius: 3px;
   background: #1d1510;
   box-shadow: inset 0 3px 8px #000a;
@@ -30,15 +30,15 @@ li.lit { background: #40300f; }
 h3 { display: flex; flex-wrap: wrap; align-items: center; gap: 0 0.2rem; margin: 0; font-size: 0.9rem; }
 h3 small { margin-left: auto; color: var(--faded); font-size: 0.8rem; font-weight: normal; }
 
-.pieces { display: flex; flex: 1; flex-wrap: wrap; align-content: start; gap: 2px; min-height: 53px; }
-.pieces > * { width: 23px; height: 25px; animation: drop 0.4s ease-out; }
+.pieces { display: flex; flex: 1; flex-wrap: wrap; align-content: start; gap: 2px; min-height: 50px; }
+.pieces > * { width: 22px; height: 24px; animation: drop 0.4s ease-out; }
 
 .away {
   border: 1px dashed;
   border-radius: 3px;
   color: #8fb8dc;
   font-size: 13px;
-  line-height: 23px;
+  line-height: 22px;
   text-align: center;
 }
 
@@ -53,7 +53,8 @@ h3 small { margin-left: auto; color: var(--faded); font-size: 0.8rem; font-weigh
 
 @container (width < 32rem) {
   ul { grid-template-columns: repeat(3, minmax(0, 1fr)); }
-  h3 { font-size: 0.8rem; }
+  h3, h3 small { font-size: 0.75rem; }
+  .pieces { min-height: 24px; }
 }
 
 @keyframes drop {
