@@ -11,7 +11,8 @@ import ./type_case { TypeCase }
 import ./verdict { Verdict }
 
 view Page() {
-  <main class="workshop dark">
+  // A button is pressed again and again while Enter is held, which would use up turn after turn.
+  <main class="workshop dark" on.keydown.enter={if event.repeat { event.prevent_default() }}>
     <Masthead/>
     if session.game.is_over() { <Ending/> } else { <Workshop/> }
   </main>

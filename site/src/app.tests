@@ -13,3 +13,22 @@ test "the workshop and the ending both fit a phone" {
   wait_turns(tab, 17)
   expect tab.is_visible("Your shelf") and not tab.overflows_horizontally(css("html"))
 }
+
+test "holding Enter makes one move" {
+  tab = open_tab("/")
+  tab.focus(css("#mold-1"))
+  tab.key_down("enter")
+  for _ in 1..=3 { tab.key_repeat("enter") }
+  tab.key_up("enter")
+  expect text_of(tab, "#turn") == "Turn 2 of 24"
+  tab.press("enter")
+  expect text_of(tab, "#turn") == "Turn 3 of 24"
+}
+
+test "clicking at random breaks nothing, early or late" {
+  set_time_limit(120s)
+  tab = open_tab("/")
+  stock_up(tab)
+  wait_turns(tab, each(0, 16, 18))
+  tab.run_random_steps(60)
+}
