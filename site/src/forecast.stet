@@ -24,6 +24,7 @@ pub fn Forecast.share(self, symbol: Symbol) -> F64 {
   F64(@weight(symbol)) / F64(@total_weight())
 }
 
+// A symbol that has been seen more often than another always gets more weight.
 pub proof fn more_sightings_weigh_more(forecast: Forecast, a: Symbol, b: Symbol) {
   claim (forecast.text.count_of(a) > forecast.text.count_of(b))
     == (forecast.weight(a) > forecast.weight(b))

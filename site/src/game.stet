@@ -72,7 +72,15 @@ pub fn Game.play(edit self, move: Move) -> Bool {
   // No move loses a piece or rewrites a print, and time only goes forward, a turn at a time.
   claim @shop.pieces.starts_with(old @shop.pieces) and @shop.prints.starts_with(old @shop.prints)
   claim 0 <= @shop.turn - old @shop.turn <= 1
+  claim @shop.prints.size == old @shop.prints.size + Int(result and move is :print(_))
   claim if result and move is :print(_) | :wait { @shop.turn == old @shop.turn + 1 }
+
+  claim if move is :print(number) {
+    result
+      == (not old @is_over()
+        and old @waiting_page(number) is some(page)
+        and (old @shop).can_print(page))
+  }
 
   // Nobody is ever stuck, and no page is paid for twice.
   claim if move == :wait { result == not old @is_over() }
