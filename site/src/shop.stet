@@ -143,6 +143,7 @@ fn Shop.set_type(self, page: Page) -> List<PieceId> {
     invariant chosen.size == at and are_distinct(chosen)
     invariant every earlier in 0..at { @piece_for(page, earlier) == chosen[earlier] }
 
+    // These two steps show that the panic below is never reached.
     proof repeats_rise(page.symbols, at, page.symbols.size)
     prove @piece_for(page, at) is not none
     id = @piece_for(page, at) else panic("a page that can be printed has all of its pieces")
