@@ -1,7 +1,5 @@
 import test_tabs { css, open_tab }
-import ./glyphs { strokes }
-import ./helpers { spell }
-import ./playing { press_page, wait_turns }
+import ./playing { drawn, press_page, stock_up, wait_turns }
 
 with test_tabs
 
@@ -17,11 +15,17 @@ test "the sample shows for six turns, and then the first three pages" {
 test "a page is drawn with its own symbols, in order" {
   tab = open_tab("/")
   wait_turns(tab, 6)
-  expect tab.count(css("#page-1 .place")) == 7
-  for at, symbol in spell("boat peak eye moon boat moon gate") {
-    drawn = css("#page-1 .place:nth-of-type({at + 1}) .glyph path:first-child")
-    expect tab.attribute(drawn, "d") == strokes(symbol)
-  }
+  expect drawn(tab, "#page-1 .place") == "boat peak eye moon boat moon gate"
+  places =
+    [1, 4, 5].map(n => tab.attribute(css("#page-1 .place:nth-of-type({n})"), "transform") else "")
+  expect places == ["translate(112 16)", "translate(112 148)", "translate(64 16)"]
+}
+
+test "each page says what it would cost and pay" {
+  tab = open_tab("/")
+  stock_up(tab)
+  expect tab.texts(css(".desk li button"))
+    == ["Carve 1 for −4 then +18", "Carve 2 for −8 then +27", "Print +24"]
 }
 
 test "a page is carved and printed, and its type counts down until it's back" {

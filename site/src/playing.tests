@@ -8,6 +8,8 @@
 //   Page 3    boat gate gate boat rain boat eye boat
 //   Page 4    moon gate boat field moon gate rain moon gate knot rain rain
 import test_tabs { BrowserTab, css }
+import ./glyphs { strokes }
+import ./symbols { Symbol }
 
 pub fn wait_turns(tab: BrowserTab, turns: Int) {
   for _ in 0..turns { tab.click("Wait a turn") }
@@ -49,4 +51,16 @@ pub fn follow_advice(tab: BrowserTab) {
   } else {
     wait_turns(tab, 1)
   }
+}
+
+// Reads symbols back from their strokes, as in "moon bell". The selector matches a row of siblings.
+pub fn drawn(tab: BrowserTab, selector: Str) -> Text {
+  var names = List<Text>()
+  for position in 1..=tab.count(css(selector)) {
+    path = tab.attribute(css("{selector}:nth-of-type({position}) .glyph :first-child"), "d")
+    symbol = Symbol.all.first_where(it => path == strokes(it)) else panic("not a symbol")
+    names.push(symbol.name)
+  }
+
+  names.join(" ")
 }

@@ -1,5 +1,5 @@
 import test_tabs { css, open_tab }
-import ./playing { play_short_game, text_of, wait_turns }
+import ./playing { drawn, play_short_game, text_of, wait_turns }
 
 with test_tabs
 
@@ -9,12 +9,14 @@ test "the shelf has the printed pages, with their wood showing" {
   expect [1, 2, 3].map(page => tab.count(css("#shelf-{page} .crisp"))) == [6, 9, 8]
   expect [1, 2, 3].map(page => tab.count(css("#shelf-{page} .rough"))) == [1, 2, 0]
   expect tab.count(css(".gap")) == 12
+  expect drawn(tab, "#shelf-3 .place") == "boat gate gate boat rain boat eye boat"
 }
 
 test "each purchase shows its pieces' work and its profit" {
   tab = open_tab("/")
   play_short_game(tab)
   expect text_of(tab, "#purchase-2 text") == "2 | 2 | 2"
+  expect drawn(tab, "#purchase-5 .piece") == "gate moon moon boat"
   expect text_of(tab, "#purchase-5 text") == "1 | 2 | 1 | 1"
   expect text_of(tab, ".trees b") == "+2 | +3 | −5 | −9 | −5 | −12"
   expect text_of(tab, ".earned small") == "Turn 1 | Turn 2"
