@@ -1,5 +1,5 @@
 import ./book { Book, BookNumber }
-import ./helpers { book_of, is_near, mold_of, page_of, play_all, wait_until }
+import ./helpers { book_of, careless_moves, is_near, mold_of, page_of, play_all, wait_until }
 
 fn at_first_page(pages: [Str]) -> Game {
   var game = Game(book_of("moon", pages, mold: "moon"))
@@ -51,6 +51,53 @@ test "pages that haven't arrived make no difference to her" (number: BookNumber)
     wait_until(edit other, turn)
     expect game.offer().all(mold => appraise(game, mold) == appraise(other, mold))
   }
+}
+
+fn opinions(game: Game) -> (Move, List<Int>) {
+  (next_move(game), game.offer().map(mold => appraise(game, mold)))
+}
+
+test "on no turn of a game do later pages or later offers make a difference to her" (
+  number: BookNumber,
+  seed: u32,
+) {
+  original = Book(number)
+  moves = careless_moves(original, seed)
+  var game = Game(original), shown = Set<Int>(), checked_turn = 0
+  for at, move in moves {
+    for page in game.desk() { shown.add(page.number) }
+    if game.shop.turn > checked_turn {
+      checked_turn = game.shop.turn
+      var rewritten = copy original
+      for edit page in rewritten.pages {
+        if not shown.has(page.number) { page = page_of("bell bell bell", page.number) }
+      }
+
+      for edit offer in rewritten.offers[checked_turn..] { offer = [mold_of("bell")] }
+      var other = Game(rewritten)
+      for earlier in moves[..at] { _ = other.play(earlier) }
+      expect opinions(other) == opinions(game)
+    }
+
+    _ = game.play(move)
+  }
+}
+
+test "her appraisal counts the sample, every page that's been printed and the desk" {
+  printed = each(0..=11)
+  var game = at_first_page(List.filled(15, "eye"))
+  for number in 1..=printed {
+    _ = game.play(:carve(number))
+    expect game.play(:print(number))
+  }
+
+  // She has seen one Moon, in the sample, and an Eye on each other page. A Moon would be paid 3 in
+  // each run of up to three unread pages that needed it, and save one carving at most.
+  share = 1.5 / F64(1 + printed + 3 + 6)
+  unread = F64(12 - printed)
+  run = min(unread, 3.0)
+  uses = (1.0 - (1.0 - share).pow(run)) * unread / run
+  expect F64(appraise(game, mold_of("moon"))) == (3.0 * uses + 4.0 * min(uses, 1.0) - 5.0).round()
 }
 
 test "she finishes each book, and makes a good profit on average" {

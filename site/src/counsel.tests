@@ -1,7 +1,8 @@
 import test_tabs { css, open_tab }
 import ./book { Page }
-import ./helpers { page_of }
-import ./playing { pour, stock_up, text_of }
+import ./helpers { page_of, spell }
+import ./playing { drawn, follow_advice, pour, stock_up, text_of }
+import ./symbols { Symbol }
 
 test "she names the last symbol to be seen, and says when there are none" {
   var pages: List<Page> = [page_of("gate river moon peak rain field crane eye pine knot boat")]
@@ -22,6 +23,32 @@ test "her estimate starts from the sample, and follows the pages that arrive" wi
   // The first three pages bring 26 more, of which 7 are Gates and one is a Knot.
   stock_up(tab)
   expect text_of(tab, "#case-gate .demand, #case-knot .demand") == "seen 11× 20.2% | seen 1× 2.6%"
+}
+
+test "all through a game, she has counted just what has been drawn on the desk" with test_tabs {
+  tab = open_tab("/")
+  tab.click("Ask her advice")
+  var titles = Set<Text>(), shown = List<Symbol>()
+  while tab.count(css(".verdict")) == 0 {
+    for at, title in tab.texts(css(".desk li b")) {
+      if titles.has(title) { continue }
+      titles.add(title)
+      shown += spell(drawn(tab, ".desk li:nth-child({at + 1}) .place"))
+    }
+
+    expect text_of(tab, "#reading")
+      .starts_with("I've counted {shown.size} symbols on {titles.size} pages.")
+    for symbol in Symbol.all {
+      count = shown.count(other => other == symbol)
+      sightings = if count == 0 { "not seen" } else { "seen {count}×" }
+      share = wording.percent((F64(count) + 0.5) / F64(shown.size + 6))
+      expect text_of(tab, "#case-{symbol.name} .demand") == "{sightings} {share}"
+    }
+
+    follow_advice(tab)
+  }
+
+  expect titles.size == 3 + 15
 }
 
 test "she tags the molds only when she's asked, and until one is poured" with test_tabs {

@@ -1,5 +1,5 @@
 import ./book { BookNumber }
-import ./helpers { book_of, play_all, wait_until }
+import ./helpers { book_of, careless_moves, play_all, wait_until }
 
 fn small_game() -> Game {
   Game(book_of("moon", ["moon moon", "bell", "moon", "eye", "pine"], mold: "moon moon"))
@@ -13,6 +13,29 @@ test "pages arrive on turn 7, three at first and then one for each that's printe
   expect game.desk().map(page => page.number) == [1, 2, 3] and not game.play(:carve(4))
   play_all(edit game, [:carve(2), :print(2), :wait])
   expect game.desk().map(page => page.number) == [1, 3, 4] and game.seen_pages().size == 5
+}
+
+test "the pages seen are the sample and all that have been on the desk, all through a game" (
+  number: BookNumber,
+  seed: u32,
+) {
+  var game = Game(Book(number)), shown = Book(number).sample
+  for move in careless_moves(Book(number), seed) {
+    shown += game.desk().filter(page => not shown.has(page))
+    expect game.seen_pages() == shown and game.whole_text() is none
+    _ = game.play(move)
+  }
+}
+
+test "careless games reach both endings, and some go into debt" {
+  games = List.filled_by(20, seed => {
+    var game = Game(Book(1377))
+    for move in careless_moves(Book(1377), u32(seed)) { _ = game.play(move) }
+    game
+  })
+
+  expect 5 <= games.count(game => game.pages_left() == 0) <= 15
+  expect games.any(game => accounts.history(game.shop).any(purse => purse < 0))
 }
 
 test "pouring ends a stocking turn, and later is allowed once a turn" {

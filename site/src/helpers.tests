@@ -1,3 +1,4 @@
+import random { Rng }
 import ./book { Book, Mold, Page }
 import ./game { Game, Move }
 import ./symbols { Symbol }
@@ -26,6 +27,30 @@ pub fn play_all(edit game: Game, moves: [Move]) {
 
 pub fn wait_until(edit game: Game, turn: Int) {
   while game.shop.turn < turn { expect game.play(:wait) }
+}
+
+// The moves that a careless player tries in a whole game, including those that are refused. Games
+// end both ways: with the book bound, and out of time.
+pub fn careless_moves(book: Book, seed: u32) -> List<Move> {
+  var game = Game(book), rng = random.new(seed), moves = List<Move>()
+  while not game.is_over() {
+    move = careless_move(game, edit rng)
+    _ = game.play(move)
+    moves.push(move)
+  }
+
+  moves
+}
+
+fn careless_move(game: Game, edit rng: Rng) -> Move {
+  waiting = game.desk().map(page => page.number)
+  number = waiting.get(rng.below(4)) else rng.between(0, 16)
+  match rng.below(20) {
+    0 => :wait
+    1..=6 => :cast(rng.between(-1, 4))
+    7..=12 => :carve(number)
+    else => :print(number)
+  }
 }
 
 pub fn is_near(a: F64, b: F64) -> Bool { (a - b).abs() < 1e-9 }
