@@ -1,4 +1,6 @@
-// The order of play. A turn allows one mold and one page, and printing or waiting ends it.
+// The order of play. A turn allows one mold and one page, and printing or waiting ends it. The
+// claims write out the rules' numbers, so that they don't depend on the constants that the code
+// uses.
 import json { Json }
 import ./accounts
 import ./book { Book, Mold, Page, last_turn }
@@ -24,7 +26,11 @@ pub fn Game.pages_left(self) -> Int { @book.pages.size - @shop.prints.size }
 // The turns on which a page could still be printed, including this one.
 pub fn Game.printing_turns_left(self) -> Int { last_turn - max(@shop.turn - 1, stocking_turns) }
 
-pub fn Game.is_over(self) -> Bool { @pages_left() <= 0 or @shop.turn > last_turn }
+pub fn Game.is_over(self) -> Bool {
+  claim result == (@shop.prints.size >= @book.pages.size or @shop.turn > 24)
+
+  @pages_left() <= 0 or @shop.turn > last_turn
+}
 
 pub fn Game.purse(self) -> Int { accounts.purse(@shop) }
 
@@ -36,7 +42,13 @@ pub fn Game.whole_text(self) -> List<Symbol>? {
   @book.pages.flat_map(page => page.symbols)
 }
 
-pub fn Game.offer(self) -> List<Mold> { @book.offers.get(@shop.turn - 1) else [] }
+pub fn Game.offer(self) -> List<Mold> {
+  claim every at, offer in @book.offers {
+    if @shop.turn == at + 1 { result == offer }
+  }
+
+  @book.offers.get(@shop.turn - 1) else []
+}
 
 fn Game.arrived_pages(self) -> List<Page> {
   if @is_stocking() { return [] }
@@ -56,7 +68,12 @@ pub fn Game.poured(self) -> List<Symbol> {
   cast.map(piece => piece.symbol)
 }
 
-pub fn Game.has_cast(self) -> Bool { not @poured().is_empty() }
+pub fn Game.has_cast(self) -> Bool {
+  claim result
+    == any piece in @shop.pieces { piece.material == :bronze and piece.made_on == @shop.turn }
+
+  not @poured().is_empty()
+}
 
 pub fn Game.can_cast(self, mold: Mold) -> Bool {
   not @has_cast() and accounts.mold_price(mold) <= @purse()
@@ -67,19 +84,58 @@ pub fn Game.can_take_back(self) -> Bool { @shop.pieces.any(piece => piece.made_o
 
 // Returns false if the move isn't allowed.
 pub fn Game.play(edit self, move: Move) -> Bool {
+  claim @book == old @book
   claim result or @shop == old @shop
 
   // No move loses a piece or rewrites a print, and time only goes forward, a turn at a time.
   claim @shop.pieces.starts_with(old @shop.pieces) and @shop.prints.starts_with(old @shop.prints)
   claim 0 <= @shop.turn - old @shop.turn <= 1
   claim @shop.prints.size == old @shop.prints.size + Int(result and move is :print(_))
+
+  // Printing and waiting end the turn, pouring ends only the first six, and carving ends none.
   claim if result and move is :print(_) | :wait { @shop.turn == old @shop.turn + 1 }
+  claim if result and move is :cast(_) { @shop.turn == old @shop.turn + Int(old @shop.turn <= 6) }
+  claim if move is :carve(_) { @shop.turn == old @shop.turn }
+
+  // The page that's printed is the one asked for, and its type is tied up from the turn of asking.
+  claim if result and move is :print(number) {
+    @shop.prints.last() is some(print)
+      and print.page.number == number
+      and (old @desk()).has(print.page)
+      and print.turn == old @shop.turn
+  }
 
   claim if move is :print(number) {
     result
       == (not old @is_over()
         and old @waiting_page(number) is some(page)
         and (old @shop).can_print(page))
+  }
+
+  // Type comes only from the mold that was chosen, or from carving what the chosen page lacks.
+  claim if move is :print(_) | :wait { @shop.pieces == old @shop.pieces }
+  claim if result and move is :cast(index) {
+    (old @offer()).get(index) is some(mold) and @shop.has_added_mold(old @shop, mold)
+  }
+
+  claim if result and move is :carve(number) {
+    old @waiting_page(number) is some(page) and @shop.has_carved_for(old @shop, page)
+  }
+
+  // A turn allows one mold that the purse can cover. Carving doesn't depend on the purse.
+  claim if move is :cast(index) {
+    result
+      == (not old @is_over()
+        and not old @has_cast()
+        and (old @offer()).get(index) is some(mold)
+        and 5 * mold.symbols.size <= old @purse())
+  }
+
+  claim if move is :carve(number) {
+    result
+      == (not old @is_over()
+        and old @waiting_page(number) is some(page)
+        and not (old @shop).can_print(page))
   }
 
   // Nobody is ever stuck, and no page is paid for twice.
@@ -125,5 +181,8 @@ fn Game.print(edit self, number: Int) -> Bool {
 }
 
 fn Game.waiting_page(self, number: Int) -> Page? {
+  claim if result is some(page) { page.number == number and @desk().has(page) }
+  claim (result is none) == every page in @desk() { page.number != number }
+
   @desk().first_where(page => page.number == number)
 }

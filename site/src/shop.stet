@@ -165,10 +165,15 @@ proof fn repeats_rise(text: [Symbol], earlier: Size, later: Size) {
 
 pub fn Shop.cast(edit self, mold: Mold) {
   claim @turn == old @turn and @prints == old @prints
-  claim @pieces
-    == old @pieces + mold.symbols.map(symbol => Piece { symbol, material: :bronze, made_on: @turn })
+  claim @has_added_mold(old self, mold)
 
   @add_pieces(mold.symbols, :bronze)
+}
+
+pub spec fn Shop.has_added_mold(self, earlier: Shop, mold: Mold) -> Bool {
+  @pieces
+    == earlier.pieces
+      + mold.symbols.map(symbol => Piece { symbol, material: :bronze, made_on: earlier.turn })
 }
 
 // The symbols that the page is short of, with one entry for each missing piece.
@@ -188,16 +193,21 @@ pub fn Shop.missing(self, page: Page) -> List<Symbol> {
 }
 
 pub fn Shop.carve_missing(edit self, page: Page) {
-  claim @turn == old @turn and @prints == old @prints and @pieces.starts_with(old @pieces)
-  claim every piece in @pieces[old @pieces.size..] { piece.material == :wood }
-
-  // Nobody pays for wood that the page doesn't need, or is left short after carving.
-  claim every symbol: Symbol {
-    symbol.count_in(@pieces[old @pieces.size..].map(piece => piece.symbol))
-      == (old self).shortage(page, symbol)
-  }
+  claim @turn == old @turn and @prints == old @prints
+  claim @has_carved_for(old self, page)
 
   @add_pieces(@missing(page), :wood)
+}
+
+// Nobody pays for wood that the page doesn't need, or is left short after carving.
+pub spec fn Shop.has_carved_for(self, earlier: Shop, page: Page) -> Bool {
+  if not @pieces.starts_with(earlier.pieces) { return false }
+  added = @pieces[earlier.pieces.size..]
+  (every piece in added { piece.material == :wood and piece.made_on == earlier.turn })
+    and every symbol: Symbol {
+      added.map(piece => piece.symbol).count(other => other == symbol)
+        == max(page.symbols.count(other => other == symbol) - earlier.free_count(symbol), 0)
+    }
 }
 
 fn Shop.add_pieces(edit self, symbols: [Symbol], material: Material) {
