@@ -12,6 +12,9 @@ const run_length = turns_tied_up + 1
 
 // The coins that she expects a mold to gain by the end of the book, after paying for it.
 pub fn appraise(game: Game, mold: Mold) -> Int {
+  // Every piece is appraised from exactly the pages that the player has seen.
+  claim before piece_gain(_, forecast, _, _) { forecast == Forecast(game.seen_pages()) }
+
   forecast = Forecast(game.seen_pages())
   var gain = 0.0
   for at, symbol in mold.symbols {
@@ -56,6 +59,9 @@ pub fn best_mold(game: Game) -> Int? {
 
 // She prints the page that loses least to wood, and spends a spare turn if even that needs carving.
 pub fn next_move(game: Game) -> Move {
+  // Playing on in a copy of the game would show her the pages to come.
+  claim Game.play never called
+
   if best_mold(game) is some(index) { return :cast(index) }
   desk = game.desk()
   page = desk.min_by(waiting => loss_to_wood(game, waiting)) else return :wait

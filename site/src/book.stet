@@ -24,7 +24,20 @@ pub data Mold { symbols: List<Symbol> }
 // The sample is only for reading. There's an offer for each turn.
 pub data Book { sample: List<Page>, pages: List<Page>, offers: List<List<Mold>> }
 
+pub fn Book.is_numbered(self) -> Bool {
+  claim result == every at, page in @pages { page.number == at + 1 }
+
+  for at, page in @pages {
+    if page.number != at + 1 { return false }
+  }
+
+  true
+}
+
 pub fn Book.new(number: BookNumber) -> Book {
+  claim result.sample.size == 3 and result.pages.size == 15 and result.offers.size == 24
+  claim result.is_numbered()
+
   var rng = random.new(number)
   var ranking = Symbol.all.map(symbol => symbol)
   rng.shuffle(edit ranking)

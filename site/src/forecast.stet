@@ -6,6 +6,8 @@ import ./symbols { Symbol }
 pub type Forecast { pub readonly text: List<Symbol>, pub readonly page_count: Size }
 
 pub fn Forecast.new(pages: [Page]) -> Forecast {
+  claim result.text == pages.flat_map(page => page.symbols) and result.page_count == pages.size
+
   Forecast { text: pages.flat_map(page => page.symbols), page_count: pages.size }
 }
 

@@ -16,8 +16,25 @@ pub Move is Json
 
 // The book is private, so that neither the advisor nor a view can read ahead.
 pub type Game { book: Book, pub readonly shop: Shop }
+  claim 1 <= @shop.turn <= 25
+  // Pages are known by their numbers.
+  claim every at, page in @book.pages { page.number == at + 1 }
+  // A page is printed only once it has arrived, and never again.
+  claim every at, print in @shop.prints {
+    6 < print.turn < @shop.turn
+      and print.page.number <= at + 3
+      and @book.pages.get(print.page.number - 1) == print.page
+  }
+  claim every later, print in @shop.prints {
+    every earlier in 0..later { @shop.prints[earlier].page.number != print.page.number }
+  }
 
-pub fn Game.new(take book: Book) -> Game { Game { book, shop: Shop() } }
+pub fn Game.new(take book: Book) -> Game {
+  require book.is_numbered()
+  claim result.book == old book and result.shop == Shop()
+
+  Game { book, shop: Shop() }
+}
 
 pub fn Game.is_stocking(self) -> Bool { @shop.turn <= stocking_turns }
 
@@ -38,6 +55,8 @@ pub fn Game.sample(self) -> List<Page> { @book.sample }
 
 // The book is opened only when the game is over.
 pub fn Game.whole_text(self) -> List<Symbol>? {
+  claim (result is none) == not @is_over()
+
   if not @is_over() { return none }
   @book.pages.flat_map(page => page.symbols)
 }
@@ -55,10 +74,28 @@ fn Game.arrived_pages(self) -> List<Page> {
   @book.pages.first_items(@shop.prints.size + desk_size).list()
 }
 
-pub fn Game.seen_pages(self) -> List<Page> { @book.sample + @arrived_pages() }
+pub fn Game.seen_pages(self) -> List<Page> {
+  // Three pages arrive on turn 7, and then one for each that's printed.
+  spec arrived = if @shop.turn < 7 { 0 } else { min(3 + @shop.prints.size, @book.pages.size) }
+  claim result == @book.sample + @book.pages[..arrived]
+
+  // The advisor neither reads ahead nor forgets: she has the sample, the shelf and the desk.
+  claim every page: Page {
+    result.has(page)
+      == (@sample().has(page)
+        or @desk().has(page)
+        or any print in @shop.prints { print.page == page })
+  }
+
+  @book.sample + @arrived_pages()
+}
 
 // The pages that are waiting to be printed.
 pub fn Game.desk(self) -> List<Page> {
+  claim every page in result {
+    every print in @shop.prints { print.page.number != page.number }
+  }
+
   @arrived_pages().filter(page => @shop.prints.all(print => print.page.number != page.number))
 }
 
@@ -174,6 +211,8 @@ fn Game.carve(edit self, number: Int) -> Bool {
 }
 
 fn Game.print(edit self, number: Int) -> Bool {
+  proved require not @is_over()
+
   page = @waiting_page(number) else return false
   if not @shop.print(page) { return false }
   @shop.end_turn()
