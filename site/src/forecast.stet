@@ -23,6 +23,9 @@ pub fn Forecast.share(self, symbol: Symbol) -> F64 {
   // No symbol is ever ruled out.
   claim result > 0.0
 
+  // It's the symbol's sightings and a half, out of all the sightings and twelve halves.
+  claim (result - (F64(@text.count_of(symbol)) + 0.5) / (F64(@text.size) + 6.0)).abs() <= 1e-12
+
   F64(@weight(symbol)) / F64(@total_weight())
 }
 
@@ -30,6 +33,16 @@ pub fn Forecast.share(self, symbol: Symbol) -> F64 {
 pub proof fn more_sightings_weigh_more(forecast: Forecast, a: Symbol, b: Symbol) {
   claim (forecast.text.count_of(a) > forecast.text.count_of(b))
     == (forecast.weight(a) > forecast.weight(b))
+}
+
+// The same goes for the share, which is what's shown and used. It needs a limit, since an F64
+// can't tell huge counts apart, but a book and its sample have at most 216 symbols.
+pub proof fn more_sightings_get_a_larger_share(forecast: Forecast, a: Symbol, b: Symbol) {
+  require forecast.text.size <= 1_000_000
+
+  spec lead = forecast.text.count_of(a) - forecast.text.count_of(b)
+  claim if lead > 0 { forecast.share(a) > forecast.share(b) }
+  claim if lead == 0 { forecast.share(a) == forecast.share(b) }
 }
 
 pub fn Forecast.unseen(self) -> List<Symbol> { Symbol.all.filter(symbol => not @text.has(symbol)) }
@@ -41,6 +54,10 @@ pub fn Forecast.ranking(self) -> List<Symbol> { Symbol.all.sorted_by(symbol => -
 
 // The chance that so many pages of the usual length have at least `copies` of a symbol among them.
 pub fn Forecast.chance_of_needing(self, symbol: Symbol, copies: Int, pages: Int) -> F64 {
+  claim before chance_of_at_least(wanted, _, chance) {
+    wanted == copies and identical(chance, @share(symbol))
+  }
+
   length = pages * @text.size / max(@page_count, 1)
   chance_of_at_least(copies, length, @share(symbol))
 }

@@ -1,3 +1,4 @@
+import ./book { Book, BookNumber }
 import ./helpers { is_near, page_of }
 
 // Of the eight ways for three coins to fall, four have at least two heads.
@@ -17,4 +18,38 @@ test "four sightings and twelve halves make ten" {
 test "the shares add up to one" (pages: List<Page>) {
   forecast = Forecast(pages)
   expect is_near(Symbol.all.sum(symbol => forecast.share(symbol)), 1.0)
+}
+
+test "the chance of a need agrees with writing out the pages a symbol at a time" {
+  forecast = Forecast([page_of("moon moon eye moon"), page_of("bell moon")])
+  (symbol, share) = each((Symbol.moon, 4.5 / 12.0), (Symbol.gate, 0.5 / 12.0))
+  pages = each(1..=3)
+
+  // The chance of having written the symbol at least so many times. The usual page has three.
+  var at_least = List.filled_by(11, copies => if copies == 0 { 1.0 } else { 0.0 })
+  for _ in 0..3 * pages {
+    for copies in reverse 1..11 {
+      at_least[copies] = share * at_least[copies - 1] + (1.0 - share) * at_least[copies]
+    }
+  }
+
+  for copies, chance in at_least {
+    expect is_near(forecast.chance_of_needing(symbol, copies, pages), chance)
+  }
+}
+
+test "every symbol might be needed, and one that's seen more often is likelier to be" (
+  number: BookNumber,
+) {
+  book = Book(number)
+  for arrived in [0, 3, 9, 15] {
+    forecast = Forecast(book.sample + book.pages[..arrived].list())
+    ranking = forecast.ranking()
+    counts = ranking.map(symbol => symbol.count_in(forecast.text))
+    chances = ranking.map(symbol => forecast.chance_of_needing(symbol, 2, pages: 3))
+    for at in 1..12 {
+      expect counts[at - 1] >= counts[at] and chances[at] > 0.0
+      expect (counts[at - 1] > counts[at]) == (chances[at - 1] > chances[at])
+    }
+  }
 }
