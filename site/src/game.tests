@@ -80,3 +80,122 @@ test "the purchases' profits account for every coin" (number: BookNumber, choice
   wood = game.shop.pieces.count(piece => piece.material == :wood)
   expect game.purse() == 150 + profits - 4 * wood + (if game.pages_left() == 0 { 20 } else { 0 })
 }
+
+data ModelPiece { symbol: Symbol, poured_on: Int?, back_on: Int = 0, earned: Int = 0 }
+
+// README's rules as they'd be played on a table, with a running purse and a pile of pages.
+type Model {
+  offers: List<List<Mold>>,
+  pile: List<Page>,
+  desk: List<Page> = [],
+  pieces: List<ModelPiece> = [],
+  turn: Int = 1,
+  purse: Int = 150,
+  history: List<Int> = [150],
+}
+
+fn Model.is_bound(self) -> Bool { @pile.is_empty() and @desk.is_empty() }
+
+fn Model.is_over(self) -> Bool { @turn == 25 or @is_bound() }
+
+fn Model.end_turn(edit self) {
+  @history.push(@purse)
+  @turn += 1
+  while @turn >= 7 and @desk.size < 3 and not @pile.is_empty() { @desk.push(@pile.remove(0)) }
+}
+
+// Returns the pieces that the page would take, and the symbols that are left without one.
+fn Model.pick(self, page: Page) -> (List<Int>, List<Symbol>) {
+  in_order = List.filled_by(@pieces.size, id => id).sorted_by(id => @pieces[id].poured_on else 99)
+  var taken = List<Int>(), lacking = List<Symbol>()
+  for symbol in page.symbols {
+    found = in_order.first_where(
+      id => @pieces[id].symbol == symbol and @pieces[id].back_on <= @turn and not taken.has(id)
+    )
+    if found is some(id) { taken.push(id) } else { lacking.push(symbol) }
+  }
+
+  (taken, lacking)
+}
+
+fn Model.play(edit self, move: Move) -> Bool {
+  match move {
+    :wait => @end_turn()
+    :cast(index) => {
+      mold = @offers[@turn - 1].get(index) else return false
+      price = 5 * mold.symbols.size
+      if price > @purse or @pieces.any(piece => piece.poured_on == @turn) { return false }
+      @purse -= price
+      @pieces += mold.symbols.map(symbol => ModelPiece { symbol, poured_on: @turn })
+      if @turn <= 6 { @end_turn() }
+    }
+    :carve(number) => {
+      page = @desk.first_where(it => it.number == number) else return false
+      (_, lacking) = @pick(page)
+      if lacking.is_empty() { return false }
+      @purse -= 4 * lacking.size
+      @pieces += lacking.map(symbol => ModelPiece { symbol, poured_on: none })
+    }
+    :print(number) => {
+      at = @desk.find_where(it => it.number == number) else return false
+      (taken, lacking) = @pick(@desk[at])
+      if not lacking.is_empty() { return false }
+      for id in taken {
+        pay = if @pieces[id].poured_on is none { 0 } else { 3 }
+        @purse += pay
+        @pieces[id].earned += pay
+        @pieces[id].back_on = @turn + 3
+      }
+
+      _ = @desk.remove(at)
+      if @is_bound() { @purse += 20 }
+      @end_turn()
+    }
+  }
+
+  true
+}
+
+// Each mold's turn, symbols and earnings, and whether those cover its price.
+fn Model.shelf(self) -> List<(Int, List<Symbol>, Int, Bool)> {
+  var shelf = List<(Int, List<Symbol>, Int, Bool)>()
+  for turn in 1..=24 {
+    poured = @pieces.filter(piece => piece.poured_on == turn)
+    if poured.is_empty() { continue }
+    earned = poured.sum(piece => piece.earned)
+    shelf.push((turn, poured.map(piece => piece.symbol), earned, earned >= 5 * poured.size))
+  }
+
+  shelf
+}
+
+test "a whole game agrees with one that's played on a table" (number: BookNumber, seed: u32) {
+  dealt = Book(number)
+  var game = Game(dealt), model = Model { offers: dealt.offers, pile: dealt.pages }
+  for move in careless_moves(dealt, seed) {
+    expect game.play(move) == model.play(move)
+    expect game.shop.turn == model.turn and game.is_over() == model.is_over()
+    expect game.desk() == model.desk and game.purse() == model.purse
+  }
+
+  expect accounts.history(game.shop) == model.history
+  expect accounts.purchases(game.shop)
+      .map(it => (it.turn, it.symbols(), it.earnings(), it.earned_its_metal()))
+    == model.shelf()
+}
+
+test "a page costs and pays what its button says" (number: BookNumber, seed: u32) {
+  var game = Game(Book(number))
+  for move in careless_moves(Book(number), seed) {
+    for page in game.desk() {
+      var after = copy game
+      _ = after.play(:carve(page.number))
+      carved = game.purse() - 4 * game.shop.missing(page).size
+      expect after.purse() == carved and after.play(:print(page.number))
+      bonus = if after.pages_left() == 0 { 20 } else { 0 }
+      expect after.purse() == carved + accounts.page_pay(game.shop, page) + bonus
+    }
+
+    _ = game.play(move)
+  }
+}
