@@ -1,6 +1,7 @@
 // The money. It's all worked out from the shop's pieces and prints, so there's no running total.
+// The claims write out the prices, so that they don't depend on the constants that the code uses.
 import ./book
-import ./shop { Material, PieceId, Print, Shop }
+import ./shop { Material, Piece, PieceId, Print, Shop }
 import ./symbols { Symbol }
 
 pub const starting_purse = 150
@@ -30,8 +31,52 @@ pub fn bonus(shop: Shop) -> Int {
   if shop.prints.size == book.page_count { binding_bonus } else { 0 }
 }
 
+// How many of a page's symbols were printed from bronze.
+pub spec fn in_bronze(print: Print, owned: [Piece]) -> Int {
+  print.pieces.count(id => id < owned.size and owned[id].material == :bronze)
+}
+
+pub spec fn coins(shop: Shop) -> Int {
+  150
+    + 3 * shop.prints.sum(print => in_bronze(print, shop.pieces))
+    + (if shop.prints.size == 15 { 20 } else { 0 })
+    - 5 * shop.pieces.count(piece => piece.material == :bronze)
+    - 4 * shop.pieces.count(piece => piece.material == :wood)
+}
+
 pub fn purse(shop: Shop) -> Int {
+  claim result == coins(shop)
+
   starting_purse + takings(shop) + bonus(shop) - costs(shop, :bronze) - costs(shop, :wood)
+}
+
+// New wood costs its price, and doesn't change what earlier pages were paid.
+pub proof fn wood_costs_its_price(earlier: Shop, later: Shop) {
+  require later.prints == earlier.prints, later.pieces.starts_with(earlier.pieces)
+  require every piece in later.pieces[earlier.pieces.size..] { piece.material == :wood }
+  claim coins(later) == coins(earlier) - 4 * (later.pieces.size - earlier.pieces.size)
+
+  spec added = later.pieces[earlier.pieces.size..]
+  prove later.pieces == earlier.pieces + added
+  prove added.count(piece => piece.material == :wood) == added.size
+  prove added.count(piece => piece.material == :bronze) == 0
+  prove every print in earlier.prints {
+    in_bronze(print, later.pieces) == in_bronze(print, earlier.pieces)
+  }
+}
+
+// What the latest print brought in.
+pub spec fn last_pay(shop: Shop) -> Int {
+  print = shop.prints.last() else return 0
+  3 * in_bronze(print, shop.pieces) + (if shop.prints.size == 15 { 20 } else { 0 })
+}
+
+pub proof fn a_print_adds_its_pay(earlier: Shop, later: Shop) {
+  require later.pieces == earlier.pieces, later.prints.starts_with(earlier.prints)
+  require later.prints.size == earlier.prints.size + 1, later.prints.size <= 15
+  claim coins(later) == coins(earlier) + last_pay(later)
+
+  prove later.prints == earlier.prints + [later.prints[earlier.prints.size]]
 }
 
 // The purse at the start, and after each turn that has ended.

@@ -3,7 +3,7 @@
 // uses.
 import json { Json }
 import ./accounts
-import ./book { Book, Mold, Page, last_turn }
+import ./book { Book, Mold, Page, last_turn, page_count }
 import ./shop { Shop }
 import ./symbols { Symbol }
 
@@ -17,6 +17,8 @@ pub Move is Json
 // The book is private, so that neither the advisor nor a view can read ahead.
 pub type Game { book: Book, pub readonly shop: Shop }
   claim 1 <= @shop.turn <= 25
+  // The bonus goes by the count of prints, so a sixteenth page would take it back.
+  claim @book.pages.size <= 15
   // Pages are known by their numbers.
   claim every at, page in @book.pages { page.number == at + 1 }
   // A page is printed only once it has arrived, and never again.
@@ -30,7 +32,7 @@ pub type Game { book: Book, pub readonly shop: Shop }
   }
 
 pub fn Game.new(take book: Book) -> Game {
-  require book.is_numbered()
+  require book.is_numbered(), book.pages.size <= page_count
   claim result.book == old book and result.shop == Shop()
 
   Game { book, shop: Shop() }
@@ -49,7 +51,13 @@ pub fn Game.is_over(self) -> Bool {
   @pages_left() <= 0 or @shop.turn > last_turn
 }
 
-pub fn Game.purse(self) -> Int { accounts.purse(@shop) }
+pub fn Game.purse(self) -> Int {
+  claim result == @coins()
+
+  accounts.purse(@shop)
+}
+
+pub spec fn Game.coins(self) -> Int { accounts.coins(@shop) }
 
 pub fn Game.sample(self) -> List<Page> { @book.sample }
 
@@ -165,7 +173,7 @@ pub fn Game.play(edit self, move: Move) -> Bool {
       == (not old @is_over()
         and not old @has_cast()
         and (old @offer()).get(index) is some(mold)
-        and 5 * mold.symbols.size <= old @purse())
+        and 5 * mold.symbols.size <= old @coins())
   }
 
   claim if move is :carve(number) {
@@ -174,6 +182,19 @@ pub fn Game.play(edit self, move: Move) -> Bool {
         and old @waiting_page(number) is some(page)
         and not (old @shop).can_print(page))
   }
+
+  // Pouring never leaves a debt. Wood always costs, and only bronze is paid for printing.
+  spec had = old @coins()
+  claim if result and move is :cast(_) {
+    @coins() >= 0 and @coins() == had - 5 * (@shop.pieces.size - old @shop.pieces.size)
+  }
+
+  claim if result and move is :carve(_) {
+    @coins() < had and @coins() == had - 4 * (@shop.pieces.size - old @shop.pieces.size)
+  }
+
+  claim if result and move is :print(_) { @coins() == had + accounts.last_pay(@shop) }
+  claim if not result or move == :wait { @coins() == had }
 
   // Nobody is ever stuck, and no page is paid for twice.
   claim if move == :wait { result == not old @is_over() }
@@ -204,18 +225,24 @@ fn Game.cast(edit self, index: Int) -> Bool {
 
 // The carver gives credit, so an empty purse never keeps a page from being printed.
 fn Game.carve(edit self, number: Int) -> Bool {
+  claim @coins() == old @coins() - 4 * (@shop.pieces.size - old @shop.pieces.size)
+  claim result == (@shop.pieces.size > old @shop.pieces.size)
+
   page = @waiting_page(number) else return false
   if @shop.can_print(page) { return false }
   @shop.carve_missing(page)
+  proof accounts.wood_costs_its_price(old @shop, @shop)
   true
 }
 
 fn Game.print(edit self, number: Int) -> Bool {
   proved require not @is_over()
+  claim if result { @coins() == old @coins() + accounts.last_pay(@shop) }
 
   page = @waiting_page(number) else return false
   if not @shop.print(page) { return false }
   @shop.end_turn()
+  proof accounts.a_print_adds_its_pay(old @shop, @shop)
   true
 }
 
