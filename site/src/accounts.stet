@@ -1,7 +1,7 @@
 // The money. It's all worked out from the shop's pieces and prints, so there's no running total.
 // The claims write out the prices, so that they don't depend on the constants that the code uses.
 import ./book
-import ./shop { Material, Piece, PieceId, Print, Shop }
+import ./shop { Material, Piece, PieceId, Print, Shop, are_distinct }
 import ./symbols { Symbol }
 
 pub const starting_purse = 150
@@ -32,13 +32,13 @@ pub fn bonus(shop: Shop) -> Int {
 }
 
 // How many of a page's symbols were printed from bronze.
-pub spec fn in_bronze(print: Print, owned: [Piece]) -> Int {
-  print.pieces.count(id => id < owned.size and owned[id].material == :bronze)
+pub spec fn in_bronze(used: [PieceId], owned: [Piece]) -> Int {
+  used.count(id => id < owned.size and owned[id].material == :bronze)
 }
 
 pub spec fn coins(shop: Shop) -> Int {
   150
-    + 3 * shop.prints.sum(print => in_bronze(print, shop.pieces))
+    + 3 * shop.prints.sum(print => in_bronze(print.pieces, shop.pieces))
     + (if shop.prints.size == 15 { 20 } else { 0 })
     - 5 * shop.pieces.count(piece => piece.material == :bronze)
     - 4 * shop.pieces.count(piece => piece.material == :wood)
@@ -61,14 +61,14 @@ pub proof fn wood_costs_its_price(earlier: Shop, later: Shop) {
   prove added.count(piece => piece.material == :wood) == added.size
   prove added.count(piece => piece.material == :bronze) == 0
   prove every print in earlier.prints {
-    in_bronze(print, later.pieces) == in_bronze(print, earlier.pieces)
+    in_bronze(print.pieces, later.pieces) == in_bronze(print.pieces, earlier.pieces)
   }
 }
 
 // What the latest print brought in.
 pub spec fn last_pay(shop: Shop) -> Int {
   print = shop.prints.last() else return 0
-  3 * in_bronze(print, shop.pieces) + (if shop.prints.size == 15 { 20 } else { 0 })
+  3 * in_bronze(print.pieces, shop.pieces) + (if shop.prints.size == 15 { 20 } else { 0 })
 }
 
 pub proof fn a_print_adds_its_pay(earlier: Shop, later: Shop) {
@@ -114,21 +114,121 @@ pub fn Purchase.symbols(self) -> List<Symbol> { @pieces.map(piece => piece.symbo
 
 pub fn Purchase.has(self, id: PieceId) -> Bool { @pieces.any(piece => piece.id == id) }
 
-pub fn Purchase.cost(self) -> Int { @pieces.size * bronze_price }
+pub fn Purchase.cost(self) -> Int {
+  claim result == 5 * @pieces.size
 
-pub fn Purchase.earnings(self) -> Int { @pieces.sum(piece => piece.uses) * symbol_pay }
+  @pieces.size * bronze_price
+}
 
-pub fn Purchase.profit(self) -> Int { @earnings() - @cost() }
+pub fn Purchase.earnings(self) -> Int {
+  claim result == 3 * @pieces.sum(piece => piece.uses)
 
-pub fn Purchase.earned_its_metal(self) -> Bool { @profit() >= 0 }
+  @pieces.sum(piece => piece.uses) * symbol_pay
+}
+
+pub spec fn profit_of(pieces: [Service]) -> Int {
+  3 * pieces.sum(piece => piece.uses) - 5 * pieces.size
+}
+
+pub fn Purchase.profit(self) -> Int {
+  claim result == profit_of(@pieces)
+
+  @earnings() - @cost()
+}
+
+pub fn Purchase.earned_its_metal(self) -> Bool {
+  claim result == (profit_of(@pieces) >= 0)
+
+  @profit() >= 0
+}
 
 pub fn purchases(shop: Shop) -> List<Purchase> {
+  // With the wood and the bonus, the purchases account for every coin.
+  claim coins(shop)
+    == 150
+      + result.sum(purchase => profit_of(purchase.pieces))
+      - 4 * shop.pieces.count(piece => piece.material == :wood)
+      + (if shop.prints.size == 15 { 20 } else { 0 })
+
+  // None is credited with another's work, or with wood's.
+  claim every purchase in result {
+    every service in purchase.pieces { is_credited_fairly(shop, purchase.turn, service) }
+  }
+
+  // Each turn's bronze is listed, whole and once.
+  claim every piece in shop.pieces {
+    piece.material == :wood or any purchase in result { purchase.turn == piece.made_on }
+  }
+
+  claim every at, purchase in result {
+    purchase.pieces.map(service => Int(service.id))
+        == poured_on(shop, purchase.turn, shop.pieces.size)
+      and every earlier in 0..at { result[earlier].turn != purchase.turn }
+  }
+
   var by_turn = Map<Int, List<Service>>()
   for id, piece in shop.pieces {
+    invariant by_turn.values().sum(pieces => profit_of(pieces))
+      == 3 * shop.prints.sum(print => in_bronze(print.pieces, shop.pieces[..id]))
+        - 5 * shop.pieces[..id].count(it => it.material == :bronze)
+    invariant every turn, pieces in by_turn {
+      every service in pieces { is_credited_fairly(shop, turn, service) }
+    }
+
+    invariant every earlier in 0..id {
+      shop.pieces[earlier].material == :wood or by_turn.has(shop.pieces[earlier].made_on)
+    }
+
+    invariant every turn, pieces in by_turn {
+      pieces.map(service => Int(service.id)) == poured_on(shop, turn, id)
+    }
+
+    proof a_piece_adds_its_uses(shop.prints, shop.pieces, id)
     if piece.material == :wood { continue }
     uses = shop.prints.count(print => print.pieces.has(id))
     by_turn.get_or_insert(piece.made_on, []).push(Service { id, symbol: piece.symbol, uses })
   }
 
   by_turn.map((turn, pieces) => Purchase { turn, pieces })
+}
+
+// Those of the first `count` pieces that were cast on a turn.
+spec fn poured_on(shop: Shop, turn: Int, count: Int) -> [Int] {
+  range_list(0, count).filter(
+    id => shop.pieces.get(id) is some(piece) and piece.material == :bronze and piece.made_on == turn
+  )
+}
+
+spec fn is_credited_fairly(shop: Shop, turn: Int, service: Service) -> Bool {
+  shop.pieces.get(service.id) is some(piece)
+    and piece.material == :bronze
+    and piece.made_on == turn
+    and piece.symbol == service.symbol
+    and service.uses == shop.prints.count(print => print.pieces.has(service.id))
+}
+
+// The purse counts pay by page, and the shelf counts it by piece. They agree because no piece
+// stands twice on a page.
+proof fn a_piece_adds_its_uses(prints: [Print], owned: [Piece], id: PieceId) {
+  require id < owned.size, every print in prints { are_distinct(print.pieces) }
+  claim prints.sum(print => in_bronze(print.pieces, owned[..id + 1]))
+    == prints.sum(print => in_bronze(print.pieces, owned[..id]))
+      + (if owned[id].material == :bronze {
+        prints.count(print => print.pieces.has(id))
+      } else {
+        0
+      })
+
+  if prints.last() is some(last) {
+    a_piece_adds_its_uses(prints[..prints.size - 1], owned, id)
+    a_piece_stands_once(last.pieces, owned, id)
+  }
+}
+
+proof fn a_piece_stands_once(used: [PieceId], owned: [Piece], id: PieceId) {
+  require id < owned.size, are_distinct(used)
+  claim in_bronze(used, owned[..id + 1])
+    == in_bronze(used, owned[..id]) + Int(owned[id].material == :bronze and used.has(id))
+
+  if not used.is_empty() { a_piece_stands_once(used[..used.size - 1], owned, id) }
 }

@@ -41,7 +41,7 @@ spec fn has_own_pieces(print: Print, owned: [Piece]) -> Bool {
     and are_distinct(print.pieces)
 }
 
-spec fn are_distinct(ids: [PieceId]) -> Bool {
+pub spec fn are_distinct(ids: [PieceId]) -> Bool {
   every later in 0..ids.size {
     every earlier in 0..later { ids[earlier] != ids[later] }
   }
