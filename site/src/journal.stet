@@ -18,6 +18,12 @@ pub fn Journal.add(edit self, move: Move) {
   if game.play(move) { @moves.push(move) }
 }
 
+// A save that was edited, or made before a change of prices, may end with moves that are refused.
 pub fn Journal.take_back(edit self) {
-  if @replay().can_take_back() { _ = @moves.pop() }
+  var game = Game(Book(@book)), last_allowed = 0
+  for at, move in @moves {
+    if game.play(move) { last_allowed = at }
+  }
+
+  if game.can_take_back() { @moves.truncate(last_allowed) }
 }
