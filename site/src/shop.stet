@@ -67,6 +67,12 @@ pub spec fn Shop.free_count(self, symbol: Symbol) -> Int {
   range_list(0, @pieces.size).count(id => @pieces[id].symbol == symbol and @is_free(id))
 }
 
+spec fn Shop.free_of(self, symbol: Symbol, material: Material) -> [Int] {
+  range_list(0, @pieces.size).filter(
+    id => @pieces[id].symbol == symbol and @is_free(id) and @pieces[id].material == material
+  )
+}
+
 // A symbol's free pieces in the order that they're used: bronze before wood, since only bronze is
 // paid for, and the oldest bronze first, so that a later purchase is credited only when it's
 // needed.
@@ -75,6 +81,8 @@ pub fn Shop.free_pieces(self, symbol: Symbol) -> List<PieceId> {
   claim every id in result {
     id < @pieces.size and @pieces[id].symbol == symbol and @is_free(id)
   }
+
+  claim result.map(id => Int(id)) == @free_of(symbol, :bronze) + @free_of(symbol, :wood)
 
   var bronze = List<PieceId>(), wood = List<PieceId>()
   for id, piece in @pieces {
@@ -126,6 +134,14 @@ pub fn Shop.print(edit self, page: Page) -> Bool {
     @prints.last() is some(last) and last.turn == @turn and last.page == page
   }
 
+  // A symbol's repeats take its free pieces in order.
+  claim if result and @prints.last() is some(last) {
+    every at, symbol in page.symbols {
+      (old self).free_pieces(symbol).get(page.symbols[..at].count(other => other == symbol))
+        == last.pieces.get(at)
+    }
+  }
+
   if not @can_print(page) { return false }
   @prints.push(Print { turn: @turn, page, pieces: @set_type(page) })
   true
@@ -137,6 +153,8 @@ fn Shop.set_type(self, page: Page) -> List<PieceId> {
   claim every at, id in result {
     id < @pieces.size and @pieces[id].symbol == page.symbols[at] and @is_free(id)
   }
+
+  claim every at, id in result { @piece_for(page, at) == id }
 
   var chosen = List<PieceId>()
   for at in 0..page.symbols.size {

@@ -89,5 +89,10 @@ test "the shop agrees with a tray and racks" (steps: List<Step>) {
     }
 
     expect Symbol.all.all(symbol => shop.free_pieces(symbol).size == symbol.count_in(model.tray))
+    for symbol in Symbol.all[..3] {
+      waits =
+        [1, 2, 3].flat_map(turns => List.filled(symbol.count_in(model.racks[turns - 1]), turns))
+      expect shop.waits_for(symbol) == waits
+    }
   }
 }
