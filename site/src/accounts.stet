@@ -57,12 +57,8 @@ pub proof fn wood_costs_its_price(earlier: Shop, later: Shop) {
   claim coins(later) == coins(earlier) - 4 * (later.pieces.size - earlier.pieces.size)
 
   spec added = later.pieces[earlier.pieces.size..]
-  prove later.pieces == earlier.pieces + added
   prove added.count(piece => piece.material == :wood) == added.size
   prove added.count(piece => piece.material == :bronze) == 0
-  prove every print in earlier.prints {
-    in_bronze(print.pieces, later.pieces) == in_bronze(print.pieces, earlier.pieces)
-  }
 }
 
 // What the latest print brought in.
@@ -75,8 +71,6 @@ pub proof fn a_print_adds_its_pay(earlier: Shop, later: Shop) {
   require later.pieces == earlier.pieces, later.prints.starts_with(earlier.prints)
   require later.prints.size == earlier.prints.size + 1, later.prints.size <= 15
   claim coins(later) == coins(earlier) + last_pay(later)
-
-  prove later.prints == earlier.prints + [later.prints[earlier.prints.size]]
 }
 
 // The purse at the start, and after each turn that has ended.
