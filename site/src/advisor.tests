@@ -34,6 +34,33 @@ test "an unseen symbol is worth something while there are pages to come" {
   expect is_near(piece_gain(game, Forecast(game.seen_pages()), :eye, 1), 0.5 - 5.0)
 }
 
+test "on the last turn, she counts on only the one page that there's time for" {
+  var game = at_first_page(List.filled(15, "moon"))
+  wait_until(edit game, 24)
+  expect appraise(game, mold_of("moon moon")) == 2 - 5
+}
+
+test "she pours for a gain of one coin, but not for none" {
+  (page, spares, gain) =
+    each(("moon moon moon", "eye", 1), ("moon moon moon moon moon", "eye eye", 0))
+  var game = Game(book_of("moon", [page], mold: "{page} {spares}"))
+  wait_until(edit game, 7)
+  expect appraise(game, game.offer()[0]) == gain
+  expect (next_move(game) == :cast(0)) == (gain == 1)
+}
+
+test "her advice can be followed, however the game has been played" (
+  number: BookNumber,
+  seed: u32,
+) {
+  var game = Game(Book(number))
+  for move in careless_moves(Book(number), seed) {
+    var followed = copy game
+    expect followed.play(next_move(game))
+    _ = game.play(move)
+  }
+}
+
 test "she waits while she has turns to spare, and then carves" {
   var game = at_first_page(["bell bell", "eye"])
   wait_until(edit game, 22)

@@ -20,7 +20,7 @@ test "a mold with the missing Peak frees page 1, and is the only one that can be
   expect text_of(tab, "#gaps-3") == "1 needed"
 
   pour(tab, 4)
-  expect text_of(tab, "#purse, #mold-4 .price") == "30 | Poured"
+  expect text_of(tab, "#purse, #mold-4 .price") == "30 | Poured" and tab.count(css(".needed")) == 0
   expect tab.count(css(".mold[aria-disabled=true]")) == 4
   tab.click("Print +21")
   expect text_of(tab, "#turn, #printed, #purse") == "Turn 8 of 24 | 1 of 15 | 51"

@@ -24,5 +24,7 @@ pub fn start(number: BookNumber) { @saved.set(Journal { book: number }) }
 
 // Any book but the one that's open.
 pub fn another_book() -> BookNumber {
+  claim result != @book_number
+
   (@book_number + Random.below(book_count - 1)) % book_count + 1
 }

@@ -1,5 +1,7 @@
 import test_tabs { css, open_tab }
-import ./playing { drawn, play_short_game, text_of, wait_turns }
+import ./book { Book }
+import ./helpers { spell }
+import ./playing { drawn, play_short_game, pour, press_page, stock_up, text_of, wait_turns }
 
 with test_tabs
 
@@ -37,4 +39,29 @@ test "a game of nothing but waiting ends with a bare shelf" {
   tab = open_tab("/")
   wait_turns(tab, 24)
   expect tab.count(css(".gap")) == 15 and text_of(tab, "#earned") == "You poured no bronze."
+}
+
+fn amount(text: Str) -> Int { text.replace("−", "-").to_int() else panic("not an amount") }
+
+test "a bound book is all on the shelf, whose purchases add up to the purse" {
+  tab = open_tab("/")
+  stock_up(tab)
+  for number in 1..=15 {
+    if number % 4 == 0 { pour(tab, 1) }
+    if text_of(tab, "#page-{number} button").starts_with("Carve") { press_page(tab, number) }
+    press_page(tab, number)
+  }
+
+  for page in Book(1377).pages {
+    expect spell(drawn(tab, "#shelf-{page.number} .place")) == page.symbols
+  }
+
+  profits = tab.texts(css(".trees b")).map(text => amount(text))
+  [opening, pay, bronze, wood, bonus, closing] = tab.texts(css(".verdict dd"))
+      .map(text => amount(text))
+    else panic("the statement has six lines")
+  expect profits.size == 9 and profits.sum() == pay + bronze
+  expect pay == 3 * tab.count(css(".shelf .crisp")) and bonus == 20
+  expect closing == opening + profits.sum() + wood + bonus
+    and closing == amount(text_of(tab, "#purse"))
 }
