@@ -1,5 +1,5 @@
 import test_tabs { css, open_tab }
-import ./playing { follow_advice, play_short_game, text_of }
+import ./playing { follow_advice, play_short_game, text_of, wait_turns }
 
 test "the statement adds up" with test_tabs {
   tab = open_tab("/")
@@ -30,4 +30,15 @@ test "doing all that the advisor says binds the book, and matches her" with test
   expect tab.is_visible("The book is bound") and text_of(tab, "#printed") == "15 of 15"
   expect text_of(tab, ".verdict dd").ends_with("+20 | 304")
   expect text_of(tab, "#comparison").ends_with("You matched her exactly.")
+}
+
+test "the second click of a double click doesn't clear the shelf" with test_tabs {
+  set_time_limit(120s)
+  tab = open_tab("/")
+  wait_turns(tab, 24)
+  button = each("Print another book", "Try this one again")
+  tab.fire_event(button, "click", detail: "2")
+  expect tab.is_visible("Your shelf")
+  tab.fire_event(button, "click", detail: "1")
+  expect text_of(tab, "#turn") == "Turn 1 of 24"
 }
