@@ -17,6 +17,8 @@ pub Move is Json
 // The book is private, so that neither the advisor nor a view can read ahead.
 pub type Game { book: Book, pub readonly shop: Shop }
   claim 1 <= @shop.turn <= 25
+  // No piece is dated ahead, so a turn begins with nothing poured and nothing to take back.
+  claim every piece in @shop.pieces { piece.made_on <= @shop.turn }
   // The bonus goes by the count of prints, so a sixteenth page would take it back.
   claim @book.pages.size <= 15
   // Pages are known by their numbers.
@@ -100,8 +102,12 @@ pub fn Game.seen_pages(self) -> List<Page> {
 
 // The pages that are waiting to be printed.
 pub fn Game.desk(self) -> List<Page> {
-  claim every page in result {
-    every print in @shop.prints { print.page.number != page.number }
+  claim every page: Page {
+    result.has(page)
+      == (@shop.turn >= 7
+        and @book.pages.has(page)
+        and page.number <= 3 + @shop.prints.size
+        and every print in @shop.prints { print.page.number != page.number })
   }
 
   @arrived_pages().filter(page => @shop.prints.all(print => print.page.number != page.number))
