@@ -11,7 +11,7 @@ It's a web page of HTML and SVG, written in Stet. Stet's pages are experimental,
 
 ## How to play
 
-For six turns you only stock up. After that, up to three pages wait on the desk, and on each turn you can:
+For six turns you only stock up, and pouring a mold ends the turn. After that, up to three pages wait on the desk, and on each turn you can:
 
 1. **Pour** one of four molds, at 5 coins a piece.
 2. **Carve** in wood whatever a page lacks, at 4 coins a piece. This can put you in debt, which pouring can't.
@@ -29,15 +29,49 @@ Point at a mold to see where its pieces would go, and ask the advisor if you wan
 
 ## The rules that it keeps
 
-These are **proved**, for calls that don't panic:
+### Proved
 
-- **A page prints exactly when every symbol has its own free piece, counting repeats.** Each printed symbol has a piece that bears it, and no piece stands in two places (shop.stet).
-- **Tied-up type always returns on schedule.** A piece is away for the two turns after it prints, and free at the start of the third. No move loses a piece, rewrites a print or skips a turn (shop.stet and game.stet).
-- **The advisor leaves some chance for every symbol,** seen or not, and gives more weight to one that she has seen more often (forecast.stet). That she's given just the pages that you've seen is only tested.
-- Carving adds exactly the pieces that a page is short of.
-- No page is printed twice, a refused move leaves the shop as it was, and you can always wait until the game is over.
+The proofs cover calls that don't panic or overflow. They stop at the rules' answers, so none says what's drawn, or which move a button makes.
 
-These are **only tested**: the making of books and offers, which pages are on the desk, when the game ends, all of the money, that the advisor's shares add up to one, her appraisals and play, saving, Undo, and everything that's drawn. The shop is also compared with a simple model on generated moves, and the page tests read figures and drawings back from games of book 1377.
+**Type** (shop.stet and game.stet)
+
+- **A page prints exactly when every symbol has its own free piece, counting repeats.** Each printed symbol has a piece that bears it, and no piece stands in two places. A page takes bronze before wood, and the oldest first.
+- **Tied-up type always returns on schedule.** A piece is away for the two turns after it prints, and free at the start of the third. No move loses a piece, rewrites a print or skips a turn.
+- Pouring adds exactly the chosen mold's pieces, and carving exactly those that the chosen page is short of. No other move adds any.
+
+**Turns** (game.stet)
+
+- The page that's printed is the one you asked for, from the desk, and its type is tied up from that turn. No page is printed twice.
+- Printing and waiting end the turn. Pouring ends only turns 1 to 6, and carving ends none.
+- Three pages arrive on turn 7, and then one for each that's printed. The desk holds those that have arrived and aren't printed.
+- Until the game is over, you can pour one mold a turn if you can pay for it, carve for any page on the desk that's short, and always wait. A refused move changes nothing. The game is over when every page is printed, or turn 24 has ended.
+
+**Money** (accounts.stet and game.stet)
+
+- **Pouring never puts you in debt,** and costs 5 coins a piece.
+- **Wood always costs, and never earns.** Carving takes 4 coins a piece. Printing pays 3 for each symbol in bronze and nothing for the rest, though the bonus of 20 comes with the fifteenth page whatever printed it. Waiting is free.
+- **The shelf's purchases account for the purse,** which is 150, plus their profits and any bonus, less the wood. Each turn's bronze is listed once, and each piece is credited with just the pages that it printed. A purchase has earned its metal exactly when its pay covers its price.
+
+**The advisor** (game.stet, forecast.stet and advisor.stet)
+
+- **She appraises from a count of exactly the pages that you've seen:** the sample, the printed pages and the desk. She never plays ahead to choose a move, and the whole text is withheld until the game is over. What she makes of the count is only tested, as is that the screen shows the same count.
+- **She leaves some chance for every symbol,** seen or not. Its share is its sightings plus a half, out of all the sightings plus six, to within rounding.
+- **A symbol that she has seen more often gets a larger share,** and equal sightings get equal shares. That's proved for up to a million sightings, and a game has at most 216.
+
+A book is also proved to have 3 sample pages, 15 numbered pages and 24 offers, and "another book" is never the one that's open. That last proof relies on Stet's experimental model of a page's state.
+
+### Only tested
+
+- **The advisor:** her appraisals and play, that her shares add up to one, that her advice can always be followed, and that changing unseen pages or later offers changes none of it. The last two are tried on every turn of generated games.
+- **The money:** the cost and pay that a page's button promises, and the chart's history of the purse.
+- What's on a book's pages and molds, the countdowns on tied-up type, saving and Undo.
+- **Everything that's drawn.** The page tests read figures and drawings back from games of book 1377. They follow the advisor's count through a whole game, and add up a full shelf.
+
+The shop is also compared with a plain model on generated moves, and so are whole games with their money.
+
+### Checked as it runs
+
+A book's number has to be from 1 to 9999, whether it's typed or saved. A save is replayed through the rules, which skip any move that isn't allowed. `Game.new` requires at most 15 pages, numbered in order, which only a book that's written by hand could fail.
 
 ## The code
 
@@ -49,4 +83,4 @@ It's all in site/src.
 
 A save is a book's number and a list of moves, so a change to how books are made, or to a price, changes saved games too.
 
-The page uses Stet's look, its dialogs and extra/data_table. It leaves out extra/undo, since Undo only drops the last saved move. It also leaves out tooltips and toasts, since prices and results are always on the screen, and shortcuts, since a turn has only a few buttons, which Tab reaches.
+The page uses Stet's look, its dialogs and extra/data_table. It leaves out extra/undo, since Undo only drops the last move that was made. It also leaves out tooltips and toasts, since prices and results are always on the screen, and shortcuts, since a turn has only a few buttons, which Tab reaches.
