@@ -1,5 +1,5 @@
 import test_tabs { open_tab }
-import ./playing { pour, press_page, stock_up, text_of }
+import ./playing { pour, press_page, stock_up, text_of, wait_turns }
 
 with test_tabs
 
@@ -45,4 +45,13 @@ test "Undo refunds a carving and then a mold, but never reopens a turn" {
   pour(tab, 4)
   press_page(tab, 1)
   expect tab.is_disabled("Undo")
+}
+
+test "an old ending, in a tab that slept, doesn't erase the game that was begun since" {
+  tab = open_tab("/")
+  wait_turns(tab, 24)
+  tab.store(:local, "enough-type-game", `{"book":42,"moves":[{"cast":0}]}`, is_heard: false)
+  tab.click("Try this one again")
+  tab.reload()
+  expect text_of(tab, "#book, #turn, #purse") == "Book 42 | Turn 2 of 24 | 140"
 }
