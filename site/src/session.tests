@@ -1,4 +1,5 @@
-import test_tabs { open_tab }
+import json
+import test_tabs { css, open_tab }
 import ./playing { pour, press_page, stock_up, text_of, wait_turns }
 
 with test_tabs
@@ -54,4 +55,32 @@ test "an old ending, in a tab that slept, doesn't erase the game that was begun 
   tab.click("Try this one again")
   tab.reload()
   expect text_of(tab, "#book, #turn, #purse") == "Book 42 | Turn 2 of 24 | 140"
+}
+
+fn after_waiting(turns: Size, then: List<Move> = []) -> Journal {
+  Journal { book: 1377, moves: List.filled(turns, Move.wait) + then }
+}
+
+test "a control changes the saved game only if that's the game on the screen" {
+  (shown, clicks) = each(
+    (after_waiting(0), [css("#mold-2")].list()),
+    (after_waiting(0), [css("button", text: "New book"), css("dialog .primary")].list()),
+    (after_waiting(6), [css("button", text: "Wait a turn")].list()),
+    (after_waiting(6), [css("#page-2 button")].list()),
+    (after_waiting(6, then: [:carve(1)]), [css("#page-1 button")].list()),
+    (after_waiting(6, then: [:carve(1)]), [css("button", text: "Undo")].list()),
+    (after_waiting(24), [css("button", text: "Try this one again")].list()),
+    (after_waiting(24), [css("button", text: "Print another book")].list()),
+  )
+  newest = each(shown, Journal { ..shown, book: 42 }, after_waiting(6, then: [:carve(1), :cast(0)]))
+
+  tab = open_tab("/")
+  tab.store(:local, "enough-type-game", json.encode(shown))
+  tab.store(:local, "enough-type-game", json.encode(newest), is_heard: false)
+  for target in clicks { tab.click(target) }
+  expect (tab.stored(:local, "enough-type-game") != json.encode(newest)) == (newest == shown)
+
+  // Either way, the tab has caught up.
+  standing = "#book, #turn, #printed, #purse"
+  expect text_of(tab, standing) == text_of(open_tab("/"), standing)
 }
