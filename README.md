@@ -71,7 +71,7 @@ The shop is also compared with a plain model on generated moves, and so are whol
 
 ### Checked as it runs
 
-A book's number has to be from 1 to 9999, whether it's typed or saved. A save is replayed through the rules, which skip any move that isn't allowed. `Game.new` requires at most 15 pages, numbered in order, which only a book that's written by hand could fail.
+A book's number has to be from 1 to 9999, whether it's typed or saved. A save is replayed through the rules, which skip any move that isn't allowed. A click changes the save only if that's the game on the screen, so in a tab that has missed another's moves, it only catches up. `Game.new` requires at most 15 pages, numbered in order, which only a book that's written by hand could fail.
 
 ## The code
 

@@ -7,8 +7,7 @@ pub view Library(on.close) {
   var number: BookNumber? = session.another_book()
 
   fn start() {
-    session.start(@number else return)
-    on.close()
+    if session.start(@number else return) { on.close() }
   }
 
   <dialog.Dialog aria-label="Start a new book" on.close={on.close()}>

@@ -45,3 +45,14 @@ test "the ending offers the same book or another" {
   tab.click("Print another book")
   expect text_of(tab, "#book") != "Book 1377" and text_of(tab, "#turn") == "Turn 1 of 24"
 }
+
+test "a game that the tab hadn't heard of is warned of before it's given up" {
+  tab = open_tab("/")
+  tab.store(:local, "enough-type-game", `{"book":42,"moves":["wait"]}`, is_heard: false)
+  tab.click("New book")
+  tab.type(css("dialog input"), "7")
+  tab.click("Start")
+  expect tab.is_visible("This gives up your game of book 42.")
+  tab.click("Start")
+  expect text_of(tab, "#book") == "Book 7"
+}

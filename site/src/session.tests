@@ -84,3 +84,14 @@ test "a control changes the saved game only if that's the game on the screen" {
   standing = "#book, #turn, #printed, #purse"
   expect text_of(tab, standing) == text_of(open_tab("/"), standing)
 }
+
+test "a game goes on while the storage is full, and is saved once there's room" {
+  tab = open_tab("/")
+  pour(tab, 1)
+  tab.set_storage_full(true)
+  for _ in 1..=2 { pour(tab, 1) }
+  tab.set_storage_full(false)
+  pour(tab, 1)
+  tab.reload()
+  expect text_of(tab, "#turn, #purse") == "Turn 5 of 24 | 110"
+}

@@ -35,7 +35,7 @@ pub view Verdict() {
 
 // These buttons can appear under a double click on the last move, which mustn't clear the shelf.
 fn restart(number: BookNumber, click: PointerEvent) {
-  if click.click_count <= 1 { session.start(number) }
+  if click.click_count <= 1 { _ = session.start(number) }
 }
 
 view Statement() {
