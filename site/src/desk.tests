@@ -1,5 +1,5 @@
 import test_tabs { css, open_tab }
-import ./playing { drawn, press_page, stock_up, wait_turns }
+import ./playing { drawn, press_page, stock_up, text_of, wait_turns }
 
 with test_tabs
 
@@ -52,4 +52,15 @@ test "a double click carves, and doesn't go on to print" {
   expect tab.texts(css("#page-1 p")) == ["Page 1 Ready"]
   press_page(tab, 1)
   expect tab.count(css("#page-1")) == 0
+}
+
+test "the last page's button includes the bonus" {
+  tab = open_tab("/")
+  wait_turns(tab, 6)
+  for number in 1..=14 {
+    while tab.count(css("#page-{number}")) > 0 { press_page(tab, number) }
+  }
+
+  // This shop has only wood, so the bonus is all that the page pays.
+  expect text_of(tab, "#page-15 button").ends_with(" +20")
 }
