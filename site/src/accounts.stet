@@ -94,8 +94,32 @@ pub fn pay_for(shop: Shop, pieces: [PieceId]) -> Int {
 
 // What a page would pay if it were printed now, with anything that's missing carved in wood.
 pub fn page_pay(shop: Shop, page: book.Page) -> Int {
+  claim result == pay_due(shop, page)
+
   pieces = List.filled_by(page.symbols.size, at => shop.piece_for(page, at))
   pay_for(shop, pieces.filter_map(id => id))
+}
+
+pub spec fn pay_due(shop: Shop, page: book.Page) -> Int {
+  3 * bronze_places(shop, page, page.symbols.size) + (if shop.prints.size == 14 { 20 } else { 0 })
+}
+
+// How many of a page's first `count` symbols would be printed from bronze.
+spec fn bronze_places(shop: Shop, page: book.Page, count: Size) -> Int {
+  range_list(0, count).count(
+    at => shop.piece_for(page, at) is some(id)
+      and id < shop.pieces.size
+      and shop.pieces[id].material == :bronze
+  )
+}
+
+pub proof fn a_print_fills_its_bronze_places(shop: Shop, page: book.Page, used: [PieceId]) {
+  require used.size <= page.symbols.size, every at, id in used { shop.piece_for(page, at) == id }
+  claim in_bronze(used, shop.pieces) == bronze_places(shop, page, used.size)
+
+  if not used.is_empty() {
+    a_print_fills_its_bronze_places(shop, page, used[..used.size - 1])
+  }
 }
 
 // A piece of bronze, and how many pages it has printed.

@@ -202,6 +202,11 @@ pub fn Game.play(edit self, move: Move) -> Bool {
   claim if result and move is :print(_) { @coins() == had + accounts.last_pay(@shop) }
   claim if not result or move == :wait { @coins() == had }
 
+  // A page pays just what `page_pay` promised for it.
+  claim if result and move is :print(number) and old @waiting_page(number) is some(page) {
+    @coins() == had + accounts.pay_due(old @shop, page)
+  }
+
   // Nobody is ever stuck, and no page is paid for twice.
   claim if move == :wait { result == not old @is_over() }
   claim every added in @shop.prints[old @shop.prints.size..] {
@@ -244,11 +249,19 @@ fn Game.carve(edit self, number: Int) -> Bool {
 fn Game.print(edit self, number: Int) -> Bool {
   proved require not @is_over()
   claim if result { @coins() == old @coins() + accounts.last_pay(@shop) }
+  claim if result and old @waiting_page(number) is some(page) {
+    accounts.last_pay(@shop) == accounts.pay_due(old @shop, page)
+  }
 
   page = @waiting_page(number) else return false
   if not @shop.print(page) { return false }
   @shop.end_turn()
   proof accounts.a_print_adds_its_pay(old @shop, @shop)
+  proof accounts.a_print_fills_its_bronze_places(
+    old @shop,
+    page,
+    @shop.prints[@shop.prints.size - 1].pieces,
+  )
   true
 }
 

@@ -192,8 +192,7 @@ test "a page costs and pays what its button says" (number: BookNumber, seed: u32
       _ = after.play(:carve(page.number))
       carved = game.purse() - 4 * game.shop.missing(page).size
       expect after.purse() == carved and after.play(:print(page.number))
-      bonus = if after.pages_left() == 0 { 20 } else { 0 }
-      expect after.purse() == carved + accounts.page_pay(game.shop, page) + bonus
+      expect after.purse() == carved + accounts.page_pay(game.shop, page)
     }
 
     _ = game.play(move)
