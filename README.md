@@ -50,6 +50,7 @@ The proofs cover calls that don't panic or overflow. They stop at the rules' ans
 
 - **Pouring never puts you in debt,** and costs 5 coins a piece.
 - **Wood always costs, and never earns.** Carving takes 4 coins a piece. Printing pays 3 for each symbol in bronze and nothing for the rest, though the bonus of 20 comes with the fifteenth page whatever printed it. Waiting is free.
+- Printing a page pays just what was promised for it, including any bonus.
 - **The shelf's purchases account for the purse,** which is 150, plus their profits and any bonus, less the wood. Each turn's bronze is listed once, and each piece is credited with just the pages that it printed. A purchase has earned its metal exactly when its pay covers its price.
 
 **The advisor** (game.stet, forecast.stet and advisor.stet)
@@ -63,7 +64,7 @@ A book is also proved to have 3 sample pages, 15 numbered pages and 24 offers, a
 ### Only tested
 
 - **The advisor:** her appraisals and play, that her shares add up to one, that her advice can always be followed, and that changing unseen pages or later offers changes none of it. The last two are tried on every turn of generated games.
-- **The money:** the cost and pay that a page's button promises, and the chart's history of the purse.
+- **The money:** the cost and pay that a page's button promises before it's carved for, and the chart's history of the purse.
 - What's on a book's pages and molds, the countdowns on tied-up type, saving and Undo.
 - **Everything that's drawn.** The page tests read figures and drawings back from games of book 1377. They follow the advisor's count through a whole game, and add up a full shelf.
 

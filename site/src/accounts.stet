@@ -97,7 +97,8 @@ pub fn page_pay(shop: Shop, page: book.Page) -> Int {
   claim result == pay_due(shop, page)
 
   pieces = List.filled_by(page.symbols.size, at => shop.piece_for(page, at))
-  pay_for(shop, pieces.filter_map(id => id))
+  binds_the_book = shop.prints.size + 1 == book.page_count
+  pay_for(shop, pieces.filter_map(id => id)) + (if binds_the_book { binding_bonus } else { 0 })
 }
 
 pub spec fn pay_due(shop: Shop, page: book.Page) -> Int {
