@@ -132,3 +132,9 @@ test "she finishes each book, and makes a good profit on average" {
   expect games.all(game => game.pages_left() == 0)
   expect games.sum(game => game.purse()) / 20 > 240
 }
+
+test "she doesn't spend an empty shop's last turn on a page that can't repay it" {
+  var game = Game(Book(1377))
+  wait_until(edit game, 24)
+  expect play_out(game).purse() == 150
+}
