@@ -62,6 +62,14 @@ pub fn next_move(game: Game) -> Move {
   // Playing on in a copy of the game would show her the pages to come.
   claim Game.play never called
 
+  // She carves at a loss only for the sake of a book that can still be finished.
+  claim if result is :carve(number) and game.pages_left() > 25 - game.shop.turn {
+    any page in game.desk() {
+      page.number == number
+        and 4 * game.shop.missing(page).size <= accounts.pay_due(game.shop, page)
+    }
+  }
+
   if best_mold(game) is some(index) { return :cast(index) }
   desk = game.desk()
   page = desk.min_by(waiting => loss_to_wood(game, waiting)) else return :wait

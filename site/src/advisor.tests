@@ -138,3 +138,27 @@ test "she doesn't spend an empty shop's last turn on a page that can't repay it"
   wait_until(edit game, 24)
   expect play_out(game).purse() == 150
 }
+
+test "in the last three turns of an unfinished book, she does as well as waiting or any one page" (
+  number: BookNumber,
+  seed: u32,
+  idle_turns: u8,
+) {
+  // A player who has done nothing lately may have anything from a full shop to an empty one.
+  for turn in 22..=24 {
+    var game = Game(Book(number))
+    for move in careless_moves(Book(number), seed) {
+      if game.shop.turn < turn - idle_turns % 24 { _ = game.play(move) }
+    }
+
+    if game.pages_left() <= 25 - turn { continue }
+    wait_until(edit game, turn)
+    hers = play_out(game).purse()
+    expect hers >= game.purse()
+    for page in game.desk() {
+      var other = copy game
+      _ = other.play(:carve(page.number))
+      expect other.play(:print(page.number)) and hers >= other.purse()
+    }
+  }
+}
