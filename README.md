@@ -26,6 +26,7 @@ Point at a mold to see where its pieces would go, and ask the advisor if you wan
 - A purchase has earned its metal if its pieces were paid at least what they cost. The carving that they saved isn't counted. Pages take bronze before wood, and the oldest free bronze first.
 - The sample is three extra pages, written with the same frequencies as the rest. They aren't printed.
 - The advisor adds half a sighting to each of the twelve symbols. Her appraisals are rough, and she can be beaten.
+- She finishes the book if she can, whatever the wood costs, so her tags count the carving that a mold would save. Once it can't be finished, they count only its pay, and she prints what pays best.
 
 ## The rules that it keeps
 
@@ -58,6 +59,7 @@ The proofs cover calls that don't panic or overflow. They stop at the rules' ans
 - **She appraises from a count of exactly the pages that you've seen:** the sample, the printed pages and the desk. She never plays ahead to choose a move, and the whole text is withheld until the game is over. What she makes of the count is only tested, as is that the screen shows the same count.
 - **She leaves some chance for every symbol,** seen or not. Its share is its sightings plus a half, out of all the sightings plus six, to within rounding.
 - **A symbol that she has seen more often gets a larger share,** and equal sightings get equal shares. That's proved for up to a million sightings, and a game has at most 216.
+- Once the book can't be finished, she never advises a carving that costs more than its page pays.
 
 A book is also proved to have 3 sample pages, 15 numbered pages and 24 offers, and "another book" is never the one that's open. That last proof relies on Stet's experimental model of a page's state.
 

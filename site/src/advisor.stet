@@ -30,7 +30,10 @@ fn piece_gain(game: Game, forecast: Forecast, symbol: Symbol, extra: Int) -> F64
   (bronze, wood) = (game.shop.owned(symbol, :bronze), game.shop.owned(symbol, :wood))
   uses = runs_needing(game, forecast, symbol, bronze + extra)
   carvings = min(runs_needing(game, forecast, symbol, bronze + wood + extra), 1.0)
-  uses * F64(symbol_pay) + carvings * F64(carving_price) - F64(bronze_price)
+
+  // In a book that can't be finished, no page has to be carved for.
+  saving = if game.can_be_finished() { carvings * F64(carving_price) } else { 0.0 }
+  uses * F64(symbol_pay) + saving - F64(bronze_price)
 }
 
 // How many of the remaining runs of pages she expects to need at least `copies` of a symbol. The
@@ -57,7 +60,8 @@ pub fn best_mold(game: Game) -> Int? {
   if gains[best] > 0 { best } else { none }
 }
 
-// She prints the page that loses least to wood, and spends a spare turn if even that needs carving.
+// While the book can be finished, she prints the page that loses least to wood, and spends a spare
+// turn if even that needs carving.
 pub fn next_move(game: Game) -> Move {
   // Playing on in a copy of the game would show her the pages to come.
   claim Game.play never called
@@ -71,6 +75,7 @@ pub fn next_move(game: Game) -> Move {
   }
 
   if best_mold(game) is some(index) { return :cast(index) }
+  if not game.can_be_finished() { return print_what_pays(game) }
   desk = game.desk()
   page = desk.min_by(waiting => loss_to_wood(game, waiting)) else return :wait
   if game.shop.can_print(page) { return :print(page.number) }
@@ -80,6 +85,17 @@ pub fn next_move(game: Game) -> Move {
 fn loss_to_wood(game: Game, page: Page) -> Int {
   unpaid = page.symbols.size * symbol_pay - accounts.page_pay(game.shop, page)
   unpaid + game.shop.missing(page).size * carving_price
+}
+
+fn print_what_pays(game: Game) -> Move {
+  desk = game.desk()
+  page = desk.max_by(waiting => profit(game, waiting)) else return :wait
+  if game.shop.can_print(page) { return :print(page.number) }
+  if profit(game, page) >= 0 { :carve(page.number) } else { :wait }
+}
+
+fn profit(game: Game, page: Page) -> Int {
+  accounts.page_pay(game.shop, page) - game.shop.missing(page).size * carving_price
 }
 
 // The game as it would end if she took it over.

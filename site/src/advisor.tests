@@ -37,7 +37,7 @@ test "an unseen symbol is worth something while there are pages to come" {
 test "on the last turn, she counts on only the one page that there's time for" {
   var game = at_first_page(List.filled(15, "moon"))
   wait_until(edit game, 24)
-  expect appraise(game, mold_of("moon moon")) == 2 - 5
+  expect appraise(game, mold_of("moon moon")) == 3 - 10
 }
 
 test "she pours for a gain of one coin, but not for none" {

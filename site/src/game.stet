@@ -47,6 +47,8 @@ pub fn Game.pages_left(self) -> Int { @book.pages.size - @shop.prints.size }
 // The turns on which a page could still be printed, including this one.
 pub fn Game.printing_turns_left(self) -> Int { last_turn - max(@shop.turn - 1, stocking_turns) }
 
+pub fn Game.can_be_finished(self) -> Bool { @pages_left() <= @printing_turns_left() }
+
 pub fn Game.is_over(self) -> Bool {
   claim result == (@shop.prints.size >= @book.pages.size or @shop.turn > 24)
 
