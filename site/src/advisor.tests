@@ -162,3 +162,9 @@ test "in the last three turns of an unfinished book, she does as well as waiting
     }
   }
 }
+
+test "wood that's tied up is no reason to pay for bronze that no page needs" {
+  var game = at_first_page(["eye", "bell"])
+  play_all(edit game, [:carve(1), :print(1)])
+  expect appraise(game, mold_of("eye")) == -5
+}
