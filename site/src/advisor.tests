@@ -168,3 +168,32 @@ test "wood that's tied up is no reason to pay for bronze that no page needs" {
   play_all(edit game, [:carve(1), :print(1)])
   expect appraise(game, mold_of("eye")) == -5
 }
+
+fn purse_after_printing(take game: Game, number: Int) -> Int {
+  _ = game.play(:carve(number))
+  expect game.play(:print(number))
+  game.purse()
+}
+
+test "with one page left, a tag is exactly what its mold adds to printing that page now" (
+  number: BookNumber,
+  molds: [u8; 20],
+) {
+  var game = Game(Book(number))
+  for mold in molds[..6] {
+    // Half of these are refused, which leaves work for wood.
+    if not game.play(:cast(mold % 8)) { expect game.play(:wait) }
+  }
+
+  for page in 1..=14 {
+    _ = game.play(:cast(molds[5 + page] % 8))
+    _ = game.play(:carve(page))
+    expect game.play(:print(page))
+  }
+
+  for index, mold in game.offer() {
+    var poured = copy game
+    if not poured.play(:cast(index)) { continue }
+    expect appraise(game, mold) == purse_after_printing(poured, 15) - purse_after_printing(game, 15)
+  }
+}
