@@ -4,7 +4,7 @@ import ./accounts { bronze_price, carving_price, symbol_pay }
 import ./book { Mold, Page }
 import ./forecast { Forecast }
 import ./game { Game, Move }
-import ./shop { turns_tied_up }
+import ./shop { Material, turns_tied_up }
 import ./symbols { Symbol }
 
 // A piece can print only one page in each run of this many.
@@ -27,19 +27,28 @@ pub fn appraise(game: Game, mold: Mold) -> Int {
 // What the shop would gain from its first extra piece of a symbol, or its second, and so on. The
 // piece is paid whenever the other bronze runs out, and saves a carving if the wood ever does too.
 fn piece_gain(game: Game, forecast: Forecast, symbol: Symbol, extra: Int) -> F64 {
-  (bronze, wood) = (game.shop.owned(symbol, :bronze), game.shop.owned(symbol, :wood))
-  uses = runs_needing(game, forecast, symbol, bronze + extra)
-  carvings = min(runs_needing(game, forecast, symbol, bronze + wood + extra), 1.0)
+  uses = runs_short(game, forecast, symbol, [:bronze], extra)
+  carvings = min(runs_short(game, forecast, symbol, [:bronze, :wood], extra), 1.0)
 
   // In a book that can't be finished, no page has to be carved for.
   saving = if game.can_be_finished() { carvings * F64(carving_price) } else { 0.0 }
   uses * F64(symbol_pay) + saving - F64(bronze_price)
 }
 
-// How many of the remaining runs of pages she expects to need at least `copies` of a symbol. The
-// desk is one run, which she can count, and for the others she has the forecast.
-fn runs_needing(game: Game, forecast: Forecast, symbol: Symbol, copies: Int) -> F64 {
-  known = if desk_demand(game, symbol) >= copies { 1.0 } else { 0.0 }
+// How many of the remaining runs of pages she expects to need at least `extra` more of a symbol
+// than the shop has in these materials. The desk is one run, which she can count, and for the
+// others she has the forecast.
+fn runs_short(
+  game: Game,
+  forecast: Forecast,
+  symbol: Symbol,
+  materials: [Material],
+  extra: Int,
+) -> F64 {
+  owned = materials.sum(material => game.shop.owned(symbol, material))
+  free = game.shop.free_pieces(symbol).count(id => materials.has(game.shop.pieces[id].material))
+  copies = owned + extra
+  known = if desk_demand(game, symbol, tied_up: owned - free) >= copies { 1.0 } else { 0.0 }
   unread = min(game.pages_left(), game.printing_turns_left()) - game.desk().size
   if unread <= 0 { return known }
   pages = min(unread, run_length)
@@ -47,9 +56,8 @@ fn runs_needing(game: Game, forecast: Forecast, symbol: Symbol, copies: Int) -> 
 }
 
 // The pieces that it takes to print any one page on the desk now, or all that there's time for.
-fn desk_demand(game: Game, symbol: Symbol) -> Int {
+fn desk_demand(game: Game, symbol: Symbol, tied_up: Int) -> Int {
   needs = game.desk().map(page => symbol.count_in(page.symbols)).sorted()
-  tied_up = game.shop.waits_for(symbol).size
   max(tied_up + (needs.last() else 0), needs.last_items(game.printing_turns_left()).sum())
 }
 
