@@ -20,3 +20,11 @@ test "pointing at a mold shows where its pieces would go, until it's poured" {
   pour(tab, 3)
   expect tab.count(css(".preview")) == 0
 }
+
+test "a mold that has the focus shows where its pieces would go" {
+  tab = open_tab("/")
+  tab.focus(css("#mold-1"))
+  expect tab.count(css("#case-gate .preview")) == 2
+  tab.press("shift+tab")
+  expect tab.count(css(".preview")) == 0
+}
