@@ -1,5 +1,5 @@
-import test_tabs { css, open_tab }
-import ./playing { pour, stock_up }
+import test_tabs { BrowserTab, css, open_tab }
+import ./playing { pour, stock_up, text_of }
 
 with test_tabs
 
@@ -27,4 +27,33 @@ test "a mold that has the focus shows where its pieces would go" {
   expect tab.count(css("#case-gate .preview")) == 2
   tab.press("shift+tab")
   expect tab.count(css(".preview")) == 0
+}
+
+fn things_to_point_at() -> List<Text> {
+  List.filled_by(4, at => css("#mold-{at + 1}"))
+    + List.filled_by(3, at => css(".desk li:nth-child({at + 1})"))
+    + Symbol.all.map(symbol => css("#case-{symbol.name}"))
+}
+
+fn highlights(tab: BrowserTab) -> (Text, Int, Int) {
+  (text_of(tab, ".type-case .lit h3"), tab.count(css(".desk .lit")), tab.count(css(".preview")))
+}
+
+test "Tab can light up just what a pointer can" {
+  tab = open_tab("/")
+  if each(false, true) { stock_up(tab) }
+
+  var by_pointer = Set<(Text, Int, Int)>(), by_keyboard = Set<(Text, Int, Int)>()
+  for thing in things_to_point_at() + [css("h1")] {
+    tab.hover(thing)
+    by_pointer.add(highlights(tab))
+  }
+
+  tab.focus("How to play")
+  while not tab.is_focused("Ask her advice") {
+    tab.press("tab")
+    by_keyboard.add(highlights(tab))
+  }
+
+  expect by_keyboard == by_pointer and highlights(tab) == ("", 0, 0)
 }
