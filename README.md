@@ -17,7 +17,7 @@ For six turns you only stock up, and pouring a mold ends the turn. After that, u
 2. **Carve** in wood whatever a page lacks, at 4 coins a piece. This can put you in debt, which pouring can't.
 3. **Print** one page, or **wait**. Either ends the turn. A symbol pays 3 coins in bronze and nothing in wood, and a whole book pays 20 more.
 
-Point at a mold to see where its pieces would go, and ask the advisor if you want her appraisal. Undo takes back this turn's pouring and carving. The game is saved in the browser, and a book's number always gives the same pages and molds, so a friend can try yours.
+Point at a mold, or Tab to it, to see where its pieces would go. A compartment of the type case lights up its symbol in the same way. Ask the advisor if you want her appraisal. Undo takes back this turn's pouring and carving. The game is saved in the browser, and a book's number always gives the same pages and molds, so a friend can try yours.
 
 ## Where the brief was open
 

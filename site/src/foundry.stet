@@ -54,6 +54,8 @@ view MoldButton(index: Int, mold: Mold) {
     on.click={pour(event)}
     on.pointermove={pointing.enter(:mold(index))}
     on.pointerleave={pointing.leave()}
+    on.focus={pointing.enter(:mold(index))}
+    on.blur={pointing.leave()}
   >
     <span class="sand" key={session.game.shop.turn}>
       <Casting pieces={mold.symbols}>

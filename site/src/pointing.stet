@@ -1,5 +1,5 @@
-// What the pointer is on. Its symbols light up on the pages and in the case, to save hunting for
-// them.
+// What the pointer or the focus last came to. Its symbols light up on the pages and in the case, to
+// save hunting for them.
 import ./session
 import ./symbols { Symbol }
 

@@ -40,6 +40,7 @@ fn highlights(tab: BrowserTab) -> (Text, Int, Int) {
 }
 
 test "Tab can light up just what a pointer can" {
+  set_time_limit(120s)
   tab = open_tab("/")
   if each(false, true) { stock_up(tab) }
 

@@ -30,9 +30,12 @@ view Compartment(symbol: Symbol) {
 
   <li
     id="case-{symbol.name}"
+    tabindex="0"
     class.lit={pointing.is_lit(symbol)}
     on.pointerenter={pointing.enter(:compartment(symbol))}
     on.pointerleave={pointing.leave()}
+    on.focus={pointing.enter(:compartment(symbol))}
+    on.blur={pointing.leave()}
   >
     <h3>
       <Sign symbol={symbol}/>
