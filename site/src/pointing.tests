@@ -1,5 +1,5 @@
 import test_tabs { BrowserTab, css, open_tab }
-import ./playing { pour, stock_up, text_of }
+import ./playing { pour, stock_up, text_of, wait_turns }
 
 with test_tabs
 
@@ -57,4 +57,15 @@ test "Tab can light up just what a pointer can" {
   }
 
   expect by_keyboard == by_pointer and highlights(tab) == ("", 0, 0)
+}
+
+test "a symbol that was lit as a game ended isn't lit in the next" {
+  set_time_limit(120s)
+  tab = open_tab("/")
+  wait_turns(tab, 23)
+  tab.hover(css("#case-rain"))
+  tab.press_in("Wait a turn", "enter")
+  tab.hover(css("h1"))
+  tab.press_in("Try this one again", "enter")
+  expect tab.count(css(".lit")) == 0
 }
