@@ -1,4 +1,7 @@
+import json
 import test_tabs { BrowserTab, css, open_tab }
+import ./game { Move }
+import ./journal { Journal }
 import ./playing { pour, stock_up, text_of, wait_turns }
 
 with test_tabs
@@ -29,11 +32,12 @@ test "a mold that has the focus shows where its pieces would go" {
   expect tab.count(css(".preview")) == 0
 }
 
-fn things_to_point_at() -> List<Text> {
+fn molds_and_compartments() -> List<Text> {
   List.filled_by(4, at => css("#mold-{at + 1}"))
-    + List.filled_by(3, at => css(".desk li:nth-child({at + 1})"))
     + Symbol.all.map(symbol => css("#case-{symbol.name}"))
 }
+
+const unlit: (Text, Int, Int) = ("", 0, 0)
 
 fn highlights(tab: BrowserTab) -> (Text, Int, Int) {
   (text_of(tab, ".type-case .lit h3"), tab.count(css(".desk .lit")), tab.count(css(".preview")))
@@ -45,7 +49,8 @@ test "Tab can light up just what a pointer can" {
   if each(false, true) { stock_up(tab) }
 
   var by_pointer = Set<(Text, Int, Int)>(), by_keyboard = Set<(Text, Int, Int)>()
-  for thing in things_to_point_at() + [css("h1")] {
+  pages = List.filled_by(3, at => css(".desk li:nth-child({at + 1})"))
+  for thing in molds_and_compartments() + pages + [css("h1")] {
     tab.hover(thing)
     by_pointer.add(highlights(tab))
   }
@@ -56,7 +61,7 @@ test "Tab can light up just what a pointer can" {
     by_keyboard.add(highlights(tab))
   }
 
-  expect by_keyboard == by_pointer and highlights(tab) == ("", 0, 0)
+  expect by_keyboard == by_pointer and highlights(tab) == unlit
 }
 
 test "a symbol that was lit as a game ended isn't lit in the next" {
@@ -68,4 +73,19 @@ test "a symbol that was lit as a game ended isn't lit in the next" {
   tab.hover(css("h1"))
   tab.press_in("Try this one again", "enter")
   expect tab.count(css(".lit")) == 0
+}
+
+test "a new game starts unlit, wherever the pointer or the focus was as the last one ended" {
+  set_time_limit(120s)
+  tab = open_tab("/")
+  uses_keyboard = each(false, true)
+  ended = Journal { book: 1377, moves: List.filled(24, Move.wait) }
+  for thing in molds_and_compartments() {
+    if uses_keyboard { tab.focus(thing) } else { tab.hover(thing) }
+    expect highlights(tab) != unlit
+    tab.store(:local, "enough-type-game", json.encode(ended))
+    tab.hover(css("h1"))
+    tab.press_in("Try this one again", "enter")
+    expect highlights(tab) == unlit
+  }
 }
