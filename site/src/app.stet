@@ -4,6 +4,7 @@ import ./desk { Desk }
 import ./foundry { Foundry }
 import ./guidance { Prompt }
 import ./masthead { Masthead }
+import ./pointing
 import ./press { Press }
 import ./session
 import ./shelf { Shelf }
@@ -19,6 +20,9 @@ view Page() {
 }
 
 view Workshop() {
+  // Whatever was lit as the last game ended was removed before the pointer could leave it.
+  task start_unlit { pointing.leave() }
+
   <Prompt/>
   <div class="benches">
     <Foundry/>
