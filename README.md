@@ -42,6 +42,7 @@ The proofs cover calls that don't panic or overflow. They stop at the rules' ans
 
 **Turns** (game.stet)
 
+- A game starts on turn 1, with no type.
 - The page that's printed is the one you asked for, from the desk, and its type is tied up from that turn. No page is printed twice.
 - Printing and waiting end the turn. Pouring ends only turns 1 to 6, and carving ends none.
 - Three pages arrive on turn 7, and then one for each that's printed. The desk holds those that have arrived and aren't printed.
@@ -51,7 +52,7 @@ The proofs cover calls that don't panic or overflow. They stop at the rules' ans
 
 - **Pouring never puts you in debt,** and costs 5 coins a piece.
 - **Wood always costs, and never earns.** Carving takes 4 coins a piece. Printing pays 3 for each symbol in bronze and nothing for the rest, though the bonus of 20 comes with the fifteenth page whatever printed it. Waiting is free.
-- Printing a page pays just what was promised for it, including any bonus.
+- Carving costs, and printing pays, just what was promised for that move, including any bonus.
 - **The shelf's purchases account for the purse,** which is 150, plus their profits and any bonus, less the wood. Each turn's bronze is listed once, and each piece is credited with just the pages that it printed. A purchase has earned its metal exactly when its pay covers its price.
 
 **The advisor** (game.stet, forecast.stet and advisor.stet)
@@ -59,15 +60,15 @@ The proofs cover calls that don't panic or overflow. They stop at the rules' ans
 - **She appraises from a count of exactly the pages that you've seen:** the sample, the printed pages and the desk. She never plays ahead to choose a move, and the whole text is withheld until the game is over. What she makes of the count is only tested, as is that the screen shows the same count.
 - **She leaves some chance for every symbol,** seen or not. Its share is its sightings plus a half, out of all the sightings plus six, to within rounding.
 - **A symbol that she has seen more often gets a larger share,** and equal sightings get equal shares. That's proved for up to a million sightings, and a game has at most 216.
-- Once the book can't be finished, she never advises a carving that costs more than its page pays.
+- Once the book can't be finished, she never advises a carving that costs more than its page promises to pay.
 
 A book is also proved to have 3 sample pages, 15 numbered pages and 24 offers, and "another book" is never the one that's open. That last proof relies on Stet's experimental model of a page's state.
 
 ### Only tested
 
-- **The advisor:** her appraisals and play, that her shares add up to one, that her advice can always be followed, and that changing unseen pages or later offers changes none of it. The last two are tried on every turn of generated games.
-- **The money:** the cost and pay that a page's button promises before it's carved for, and the chart's history of the purse.
-- What's on a book's pages and molds, the countdowns on tied-up type, saving and Undo.
+- **The advisor:** her appraisals and play, that her shares add up to one, the total that she quotes for unseen symbols, that her advice can always be followed, and that changing unseen pages or later offers changes none of it. The last two are tried on every turn of generated games. Her tags for a book's last page, and her play in an unfinished book's last three turns, are compared with what the moves really bring.
+- **The money:** that carving leaves a page's promised pay as it was, and the chart's history of the purse.
+- What's on a book's pages and molds, the countdowns on tied-up type, saving, Undo, and that Tab lights up what a pointer does.
 - **Everything that's drawn.** The page tests read figures and drawings back from games of book 1377. They follow the advisor's count through a whole game, and add up a full shelf.
 
 The shop is also compared with a plain model on generated moves, and so are whole games with their money.
@@ -81,7 +82,7 @@ A book's number has to be from 1 to 9999, whether it's typed or saved. A save is
 It's all in site/src.
 
 - **The rules** have no vars or views: symbols, book, shop, accounts, game, marks, forecast, advisor and journal.
-- **The state** is in session, apart from what the pointer is on and which controls are open.
+- **The state** is in session, apart from what's lit up and which controls are open.
 - **The views** start at app, and most have a style sheet beside them.
 
 A save is a book's number and a list of moves, so a change to how books are made, or to a price, changes saved games too.

@@ -22,10 +22,18 @@ table price(material: Material) -> Int {
 }
 
 pub fn costs(shop: Shop, material: Material) -> Int {
+  claim result
+    == (if material == :bronze { 5 } else { 4 })
+      * shop.pieces.count(piece => piece.material == material)
+
   piece_count(shop, material) * price(material)
 }
 
-pub fn takings(shop: Shop) -> Int { shop.prints.sum(print => pay_for(shop, print.pieces)) }
+pub fn takings(shop: Shop) -> Int {
+  claim result == 3 * shop.prints.sum(print => in_bronze(print.pieces, shop.pieces))
+
+  shop.prints.sum(print => pay_for(shop, print.pieces))
+}
 
 pub fn bonus(shop: Shop) -> Int {
   if shop.prints.size == book.page_count { binding_bonus } else { 0 }

@@ -45,7 +45,11 @@ pub proof fn more_sightings_get_a_larger_share(forecast: Forecast, a: Symbol, b:
   claim if lead == 0 { forecast.share(a) == forecast.share(b) }
 }
 
-pub fn Forecast.unseen(self) -> List<Symbol> { Symbol.all.filter(symbol => not @text.has(symbol)) }
+pub fn Forecast.unseen(self) -> List<Symbol> {
+  claim every symbol: Symbol { result.has(symbol) == not @text.has(symbol) }
+
+  Symbol.all.filter(symbol => not @text.has(symbol))
+}
 
 pub fn Forecast.unseen_share(self) -> F64 { @unseen().sum(symbol => @share(symbol)) }
 

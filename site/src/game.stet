@@ -14,7 +14,7 @@ pub const desk_size = 3
 pub type Move = cast(mold: Int) | carve(page: Int) | print(page: Int) | wait
 pub Move is Json
 
-// The book is private, so that neither the advisor nor a view can read ahead.
+// The book is private, so that nobody can read ahead in a Game. The advisor is given nothing else.
 pub type Game { book: Book, pub readonly shop: Shop }
   claim 1 <= @shop.turn <= 25
   // No piece is dated ahead, so a turn begins with nothing poured and nothing to take back.
@@ -204,7 +204,11 @@ pub fn Game.play(edit self, move: Move) -> Bool {
   claim if result and move is :print(_) { @coins() == had + accounts.last_pay(@shop) }
   claim if not result or move == :wait { @coins() == had }
 
-  // A page pays just what `page_pay` promised for it.
+  // A page costs and pays just what `missing` and `page_pay` promised for it.
+  claim if result and move is :carve(number) and old @waiting_page(number) is some(page) {
+    @coins() == had - 4 * (old @shop).missing(page).size
+  }
+
   claim if result and move is :print(number) and old @waiting_page(number) is some(page) {
     @coins() == had + accounts.pay_due(old @shop, page)
   }

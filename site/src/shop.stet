@@ -51,7 +51,11 @@ spec fn are_apart(earlier: Print, later: Print) -> Bool {
   later.turn - earlier.turn > 2 or every id in later.pieces { not earlier.pieces.has(id) }
 }
 
-pub fn Shop.new() -> Shop { Shop {} }
+pub fn Shop.new() -> Shop {
+  claim result.turn == 1 and result.pieces.is_empty() and result.prints.is_empty()
+
+  Shop {}
+}
 
 pub fn Shop.owned(self, symbol: Symbol, material: Material) -> Size {
   @pieces.count(piece => piece.symbol == symbol and piece.material == material)
