@@ -1,3 +1,4 @@
+import json
 import ./helpers { careless_moves }
 import ./shop { Shop }
 
@@ -49,4 +50,17 @@ test "Undo steps back through a turn's purchases, and never past its start" (
   }
 
   expect journal.replay().is_over()
+}
+
+// If this fails, a change to the rules or the books has rewritten the games that people have saved.
+test "a game that was saved by an earlier version still plays out as it did" {
+  moves = [
+    `{"cast":3},{"cast":3},{"cast":1},{"cast":1},{"cast":2},{"cast":3},{"cast":3},{"print":1}`,
+    `{"cast":2},{"print":3},{"cast":3},"wait",{"print":5},{"cast":0},"wait",{"cast":1}`,
+    `{"print":2},{"print":7},{"print":8},{"print":9},{"print":4},"wait",{"cast":1},{"carve":10}`,
+    `{"print":10},{"print":11},{"carve":13},{"print":13},{"print":12},{"print":15},{"carve":6}`,
+    `{"print":6},{"cast":0},{"print":14}`,
+  ]
+  game = json.decode<Journal>(`{"book":1377,"moves":[` + moves.join(",") + `]}`).replay()
+  expect (game.shop.prints.size, game.purse()) == (15, 304)
 }
