@@ -9,6 +9,14 @@ It's a web page of HTML and SVG, written in Stet. Stet's pages are experimental,
     stet prove          # proves the claims
     stet release        # writes the site to site/dist
 
+## Questions for the owner
+
+- **Should a save outlast a change of the rules?** It's a book's number and a list of moves, so a new price, or a new way to make books, would turn it into a different game without a word. A test fails if that happens to one saved game. The alternative is to save the rules' version too, and keep the old rules or tell the player.
+- **Should saved carving count toward earning its metal?** The advisor's tags count it and the shelf doesn't, so about 3 in 10 of her own purchases are shown as not having earned theirs.
+- **How good does the advisor have to be?** In 41 of the 9,999 books she closes below 150, so doing nothing beats her. She also tends to lose money if she takes over an empty shop in mid-game. Doing better would take planning ahead, and would raise the scores to beat.
+- **Should a book that's all wood get the bonus?** It does. Printing in order with only wood never closes above 30 coins, so it's no shortcut.
+- **Should the countdowns stop at the last turn?** On turn 24, a page can still be "Ready in 2 turns", and the foundry still says that new molds come next turn.
+
 ## How to play
 
 For six turns you only stock up, and pouring a mold ends the turn. After that, up to three pages wait on the desk, and on each turn you can:
@@ -84,7 +92,5 @@ It's all in site/src.
 - **The rules** have no vars or views: symbols, book, shop, accounts, game, marks, forecast, advisor and journal.
 - **The state** is in session, apart from what's lit up and which controls are open.
 - **The views** start at app, and most have a style sheet beside them.
-
-A save is a book's number and a list of moves, so a change to how books are made, or to a price, changes saved games too.
 
 The page uses Stet's look, its dialogs and extra/data_table. It leaves out extra/undo, since Undo only drops the last move that was made. It also leaves out tooltips and toasts, since prices and results are always on the screen, and shortcuts, since a turn has only a few buttons, which Tab reaches.
