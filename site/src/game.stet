@@ -262,6 +262,8 @@ fn Game.print(edit self, number: Int) -> Bool {
   page = @waiting_page(number) else return false
   if not @shop.print(page) { return false }
   @shop.end_turn()
+
+  // The purse gains the print's pay, and that's what was promised.
   proof accounts.a_print_adds_its_pay(old @shop, @shop)
   proof accounts.a_print_fills_its_bronze_places(
     old @shop,
