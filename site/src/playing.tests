@@ -53,6 +53,11 @@ pub fn follow_advice(tab: BrowserTab) {
   }
 }
 
+pub fn follow_advice_until(tab: BrowserTab, turn: Int) {
+  tab.click("Ask her advice")
+  while text_of(tab, "#turn") != "Turn {turn} of 24" { follow_advice(tab) }
+}
+
 // Reads symbols back from their strokes, as in "moon bell". The selector matches a row of siblings.
 pub fn drawn(tab: BrowserTab, selector: Str) -> Text {
   var names = List<Text>()
