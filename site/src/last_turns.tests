@@ -1,6 +1,10 @@
 // What the screen says as time runs out.
-import test_tabs { css, open_tab }
-import ./playing { follow_advice_until, pour, press_page, stock_up, text_of, wait_turns }
+import test_tabs { BrowserTab, css, open_tab }
+import ./book { Book, BookNumber }
+import ./game { Game }
+import ./helpers { careless_moves }
+import ./journal { Journal }
+import ./playing { follow_advice_until, load, pour, press_page, stock_up, text_of, wait_turns }
 
 with test_tabs
 
@@ -32,4 +36,69 @@ test "type that's back by turn 24 counts down, and the rest is missing" {
 
   wait_turns(tab, 1)
   expect text_of(tab, ".desk li p") == "Page 2 4 missing | Page 4 5 missing | Page 5 3 missing"
+}
+
+// How many turns a player really waits for something, or none if the game ends first.
+fn turns_until(take game: Game, has_come: fn(Game) -> Bool) -> Int? {
+  start = game.shop.turn
+  while not game.is_over() {
+    if has_come(game) { return game.shop.turn - start }
+    expect game.play(:wait)
+  }
+
+  none
+}
+
+fn expect_true_promises(tab: BrowserTab, game: Game) {
+  for page in game.desk() {
+    waits = List.filled_by(
+      page.symbols.size,
+      at => turns_until(game, later => later.shop.piece_for(page, at) is not none),
+    )
+    expect tab.count(css("#page-{page.number} .lacking")) == waits.count(wait => wait is none)
+    expect tab.texts(css("#page-{page.number} .tied-up text"))
+      == waits.filter_map(wait => wait).filter(turns => turns > 0).map(turns => "{turns}")
+  }
+
+  var countdowns = List<Text>()
+  for id in 0..game.shop.pieces.size {
+    wait = turns_until(game, later => later.shop.is_free(id))
+    if wait != 0 { countdowns.push(wait.map(turns => "{turns}") else "–") }
+  }
+
+  expect tab.texts(css(".type-case .away")).sorted() == countdowns.sorted()
+
+  for print in game.shop.prints.filter(it => game.shop.turn - it.turn <= 2) {
+    state = match turns_until(game, later => later.shop.is_free(print.pieces[0])) {
+      some(turns) => "Back in {turns.with_noun("turn", "turns")}"
+      none => "Not back in time"
+    }
+
+    expect tab.texts(css(".press li")).has("Page {print.page.number} {state}")
+  }
+
+  if game.has_cast() {
+    has_more = turns_until(game, later => not later.has_cast()) is not none
+    expect text_of(tab, ".foundry header p")
+      == if has_more {
+        "Poured. New molds come next turn."
+      } else {
+        "Poured. That was the last mold."
+      }
+  }
+}
+
+test "from turn 21 on, the screen promises just what waiting would bring" (
+  number: BookNumber,
+  seed: u32,
+) {
+  tab = open_tab("/")
+  var game = Game(Book(number)), journal = Journal { book: number }
+  for move in careless_moves(Book(number), seed) {
+    if not game.play(move) { continue }
+    journal.moves.push(move)
+    if game.shop.turn < 21 or game.is_over() { continue }
+    load(tab, journal)
+    expect_true_promises(tab, game)
+  }
 }

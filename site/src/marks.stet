@@ -5,6 +5,11 @@ import ./shop { PieceId, Shop, turns_tied_up }
 pub type Mark = bronze | wood | tied_up(turns: Int) | lacking
 
 pub fn of_waiting(shop: Shop, page: Page) -> List<Mark> {
+  // A page never waits for type that comes after the game is over.
+  claim every mark in result {
+    if mark is :tied_up(turns) { shop.turn + turns <= 24 }
+  }
+
   List.filled_by(page.symbols.size, at => mark_at(shop, page, at))
 }
 

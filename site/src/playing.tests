@@ -7,9 +7,16 @@
 //   Page 2    gate boat rain bell eye knot moon eye gate gate gate
 //   Page 3    boat gate gate boat rain boat eye boat
 //   Page 4    moon gate boat field moon gate rain moon gate knot rain rain
+import json
 import test_tabs { BrowserTab, css }
 import ./glyphs { strokes }
+import ./journal { Journal }
 import ./symbols { Symbol }
+
+// Shows a game as if another tab had just saved it.
+pub fn load(tab: BrowserTab, journal: Journal) {
+  tab.store(:local, "enough-type-game", json.encode(journal))
+}
 
 pub fn wait_turns(tab: BrowserTab, turns: Int) {
   for _ in 0..turns { tab.click("Wait a turn") }
