@@ -15,7 +15,6 @@ It's a web page of HTML and SVG, written in Stet. Stet's pages are experimental,
 - **Should saved carving count toward earning its metal?** The advisor's tags count it and the shelf doesn't, so about 3 in 10 of her own purchases are shown as not having earned theirs.
 - **How good does the advisor have to be?** In 41 of the 9,999 books she closes below 150, so doing nothing beats her. She also tends to lose money if she takes over an empty shop in mid-game. Doing better would take planning ahead, and would raise the scores to beat.
 - **Should a book that's all wood get the bonus?** It does. Printing in order with only wood never closes above 30 coins, so it's no shortcut.
-- **Should the countdowns stop at the last turn?** On turn 24, a page can still be "Ready in 2 turns", and the foundry still says that new molds come next turn.
 
 ## How to play
 
@@ -30,6 +29,7 @@ Point at a mold, or Tab to it, to see where its pieces would go. A compartment o
 ## Where the brief was open
 
 - "For two turns" means the next two. Type that prints on turn 7 is free again on turn 10.
+- Type that would be free only after turn 24 is too late. A page counts its places as missing, the type case shows "–" for it, and the press says "Not back in time". Nor does the foundry promise molds after turn 24.
 - Wood stays in the shop, and is tied up and returned like bronze.
 - A purchase has earned its metal if its pieces were paid at least what they cost. The carving that they saved isn't counted. Pages take bronze before wood, and the oldest free bronze first.
 - The sample is three extra pages, written with the same frequencies as the rest. They aren't printed.

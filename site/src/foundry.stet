@@ -15,7 +15,9 @@ pub view Foundry() {
     <header>
       <h2>"The foundry"</h2>
       <p>
-        if session.game.has_cast() {
+        if session.game.has_cast() and session.game.shop.is_last_turn() {
+          "Poured. That was the last mold."
+        } else if session.game.has_cast() {
           "Poured. New molds come next turn."
         } else if session.game.offer().any(mold => session.game.can_cast(mold)) {
           "Pour one mold or none, at {accounts.bronze_price} coins a piece."

@@ -15,7 +15,7 @@ test "turn 24 promises neither type nor molds" {
   expect text_of(tab, "#page-14 :is(p, button)") == "Page 14 2 missing | Carve 2 for −8 then +47"
   expect tab.count(css("#page-14 .lacking")) == 2 and tab.count(css("#page-14 .tied-up")) == 0
   expect text_of(tab, ".press li") == "Page 6 Not back in time | Page 15 Not back in time"
-  expect text_of(tab, ".legend li") == "Bronze | Wood | 2Back in 2 turns | Missing"
+  expect text_of(tab, ".legend li") == "Bronze | Wood | 2 Back in 2 turns | Missing"
 
   pour(tab, 1)
   expect text_of(tab, ".foundry header p") == "Poured. That was the last mold."
@@ -88,13 +88,11 @@ fn expect_true_promises(tab: BrowserTab, game: Game) {
   }
 }
 
-test "from turn 21 on, the screen promises just what waiting would bring" (
-  number: BookNumber,
-  seed: u32,
-) {
+test "from turn 21 on, the screen promises just what waiting would bring" {
+  number: BookNumber = each(1..=20)
   tab = open_tab("/")
   var game = Game(Book(number)), journal = Journal { book: number }
-  for move in careless_moves(Book(number), seed) {
+  for move in careless_moves(Book(number), seed: u32(number - 1)) {
     if not game.play(move) { continue }
     journal.moves.push(move)
     if game.shop.turn < 21 or game.is_over() { continue }

@@ -2,6 +2,7 @@
 import ./book { Mold, Page }
 import ./shop { PieceId, Shop, turns_tied_up }
 
+// A place is lacking if the shop has no piece for it, or none that's back in time.
 pub type Mark = bronze | wood | tied_up(turns: Int) | lacking
 
 pub fn of_waiting(shop: Shop, page: Page) -> List<Mark> {
@@ -24,6 +25,7 @@ fn mark_at(shop: Shop, page: Page, at: Size) -> Mark {
   if shop.piece_for(page, at) is some(id) { return of_piece(shop, id) }
   var later = copy shop
   for turns in 1..=turns_tied_up {
+    if not shop.has_time_for(turns) { break }
     later.end_turn()
     if later.piece_for(page, at) is not none { return :tied_up(turns) }
   }

@@ -39,7 +39,11 @@ view Frame(print: Print?) {
       if print is some(held) {
         turns = held.returns_on() - session.game.shop.turn
         <b>"Page {held.page.number}"</b>
-        " Back in {turns.with_noun("turn", "turns")}"
+        if session.game.shop.has_time_for(turns) {
+          " Back in {turns.with_noun("turn", "turns")}"
+        } else {
+          " Not back in time"
+        }
       } else {
         "Empty"
       }

@@ -1,6 +1,6 @@
 // The shop's type, and the rules for printing with it. The claims here write out the two turns as a
 // number, so that they don't depend on the constant that the code uses.
-import ./book { Mold, Page }
+import ./book { Mold, Page, last_turn }
 import ./symbols { Symbol }
 
 pub const turns_tied_up = 2
@@ -56,6 +56,11 @@ pub fn Shop.new() -> Shop {
 
   Shop {}
 }
+
+pub fn Shop.is_last_turn(self) -> Bool { @turn == last_turn }
+
+// Whether the game lasts long enough for something that's so many turns away.
+pub fn Shop.has_time_for(self, turns: Int) -> Bool { @turn + turns <= last_turn }
 
 pub fn Shop.owned(self, symbol: Symbol, material: Material) -> Size {
   @pieces.count(piece => piece.symbol == symbol and piece.material == material)

@@ -50,9 +50,13 @@ view Compartment(symbol: Symbol) {
         </svg>
       }
       for at, turns in @waits key at {
-        <span class="away" role="img" aria-label="back in {turns.with_noun("turn", "turns")}">
-          "{turns}"
-        </span>
+        if session.game.shop.has_time_for(turns) {
+          <span class="away" role="img" aria-label="back in {turns.with_noun("turn", "turns")}">
+            "{turns}"
+          </span>
+        } else {
+          <span class="away" role="img" aria-label="not back in time">"–"</span>
+        }
       }
       for _ in 0..symbol.count_in(pointing.preview) {
         <svg class="preview" viewBox="0 0 40 44" aria-hidden="true"><Block symbol={symbol}/></svg>
