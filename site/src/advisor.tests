@@ -197,3 +197,30 @@ test "with one page left, a tag is exactly what its mold adds to printing that p
     expect appraise(game, mold) == purse_after_printing(poured, 15) - purse_after_printing(game, 15)
   }
 }
+
+// Turn 24, with only this page left, and no type that's any use to it.
+fn at_last_page(page: Str, mold: Str) -> Game {
+  var game = Game(book_of("moon", List.filled(14, "eye") + [page], mold))
+  wait_until(edit game, 10)
+  for number in 1..=14 {
+    _ = game.play(:carve(number))
+    expect game.play(:print(number))
+  }
+
+  game
+}
+
+test "on turn 24 she pours and carves for a last page that breaks even, and for no worse" {
+  // The bonus pays for five pieces of wood. Two bronze Moons cost 10, earn 6 and save 8.
+  (moons, mold, tag, advice) = each(
+    (5, "bell", -5, Move.carve(15)),
+    (6, "bell", -5, Move.wait),
+    (6, "moon moon", 4, Move.cast(0)),
+    (7, "moon moon", 4, Move.wait),
+  )
+  game = at_last_page("moon ".repeat(moons), mold)
+  expect appraise(game, game.offer()[0]) == tag and next_move(game) == advice
+  expect (best_mold(game) is not none) == (advice is :cast(_))
+  ended = play_out(game)
+  expect ended.purse() == game.purse() and ended.pages_left() == Int(advice == :wait)
+}

@@ -1,7 +1,8 @@
 import test_tabs { css, open_tab }
 import ./book { Page }
 import ./helpers { page_of, spell }
-import ./playing { drawn, follow_advice, pour, stock_up, text_of }
+import ./journal { Journal }
+import ./playing { drawn, follow_advice, load, pour, press_page, stock_up, text_of, wait_turns }
 import ./symbols { Symbol }
 
 test "she names the last symbol to be seen, and says when there are none" {
@@ -62,4 +63,26 @@ test "she tags the molds only when she's asked, and until one is poured" with te
   stock_up(tab)
   pour(tab, 4)
   expect tab.count(css(".tag")) == 0 and text_of(tab, "#advice") == "I'd print page 1."
+}
+
+test "on turn 24 she leaves a last page whose wood costs more than the bonus" with test_tabs {
+  tab = open_tab("/")
+  load(tab, Journal { book: 6 })
+  for (idle_turns, pages) in [
+    (6, [1, 2, 3, 6, 7, 8, 4].list()),
+    (1, [10, 11, 12].list()),
+    (2, [9, 14, 15, 13].list()),
+  ] {
+    wait_turns(tab, idle_turns)
+    for number in pages {
+      while tab.count(css("#page-{number}")) > 0 { press_page(tab, number) }
+    }
+  }
+
+  expect text_of(tab, "#turn, #purse, #page-5 button")
+    == "Turn 24 of 24 | −54 | Carve 6 for −24 then +20"
+  tab.click("Ask her advice")
+  expect text_of(tab, "#advice") == "I'd spend nothing more, and wait a turn."
+  follow_advice(tab)
+  expect text_of(tab, ".verdict .total dd") == "−54"
 }
