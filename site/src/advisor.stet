@@ -4,7 +4,7 @@ import ./accounts { bronze_price, carving_price, symbol_pay }
 import ./book { Mold, Page }
 import ./forecast { Forecast }
 import ./game { Game, Move }
-import ./shop { Material, turns_tied_up }
+import ./shop { Material, Shop, turns_tied_up }
 import ./symbols { Symbol }
 
 // A piece can print only one page in each run of this many.
@@ -74,8 +74,10 @@ pub fn next_move(game: Game) -> Move {
   // Playing on in a copy of the game would show her the pages to come.
   claim Game.play never called
 
-  // She carves at a loss only for the sake of a book that can still be finished.
-  claim if result is :carve(number) and game.pages_left() > 25 - game.shop.turn {
+  // She carves at a loss only for the sake of a book that can still be finished, and never on the
+  // last turn.
+  spec must_pay = game.pages_left() > 25 - game.shop.turn or game.shop.turn == 24
+  claim if result is :carve(number) and must_pay {
     any page in game.desk() {
       page.number == number
         and 4 * game.shop.missing(page).size <= accounts.pay_due(game.shop, page)
@@ -88,6 +90,18 @@ pub fn next_move(game: Game) -> Move {
   page = desk.min_by(waiting => loss_to_wood(game, waiting)) else return :wait
   if game.shop.can_print(page) { return :print(page.number) }
   if game.printing_turns_left() > game.pages_left() { :wait } else { :carve(page.number) }
+}
+
+// If she pours on turn 24, a page then pays for both the mold and any wood that it still needs.
+pub proof fn a_last_mold_is_repaid(game: Game, index: Int, poured: Shop) {
+  require game.shop.turn == 24, next_move(game) == :cast(index)
+  require game.offer().get(index) is some(mold) and poured.has_added_mold(game.shop, mold)
+  require poured.turn == 24, poured.prints == game.shop.prints
+
+  spec price = 5 * game.offer()[index].symbols.size
+  claim any page in game.desk() {
+    price + 4 * poured.missing(page).size <= accounts.pay_due(poured, page)
+  }
 }
 
 fn loss_to_wood(game: Game, page: Page) -> Int {

@@ -198,11 +198,13 @@ test "with one page left, a tag is exactly what its mold adds to printing that p
   }
 }
 
-// Turn 24, with only this page left, and no type that's any use to it.
-fn at_last_page(page: Str, mold: Str) -> Game {
-  var game = Game(book_of("moon", List.filled(14, "eye") + [page], mold))
-  wait_until(edit game, 10)
-  for number in 1..=14 {
+// Turn 24, with just these pages left. The mold is the only offer, and was poured `stock` times.
+fn at_last_turn(pages: [Str], mold: Str, stock: Size = 0) -> Game {
+  printed = 15 - pages.size
+  var game = Game(book_of("moon", List.filled(printed, "eye") + pages, mold))
+  play_all(edit game, List.filled(stock, Move.cast(0)))
+  wait_until(edit game, 24 - printed)
+  for number in 1..=printed {
     _ = game.play(:carve(number))
     expect game.play(:print(number))
   }
@@ -218,9 +220,47 @@ test "on turn 24 she pours and carves for a last page that breaks even, and for 
     (6, "moon moon", 4, Move.cast(0)),
     (7, "moon moon", 4, Move.wait),
   )
-  game = at_last_page("moon ".repeat(moons), mold)
+  page = "moon ".repeat(moons)
+  game = at_last_turn([page], mold)
   expect appraise(game, game.offer()[0]) == tag and next_move(game) == advice
   expect (best_mold(game) is not none) == (advice is :cast(_))
   ended = play_out(game)
   expect ended.purse() == game.purse() and ended.pages_left() == Int(advice == :wait)
+}
+
+// Three symbols are few enough that a mold is often of use to a page.
+type Few = Int where 0 <= it <= 2
+
+fn names_of(line: [Few]) -> Text { line.map(n => Symbol.all[n].name).join(" ") }
+
+test "from any point in turn 24, following her closes no lower than waiting" (
+  line: [Few; 12],
+  pieces: [Few; 5],
+  mold_size: u8,
+  stock: Few,
+) {
+  mold = names_of(pieces[..2 + mold_size % 4])
+  for length in 6..=12 {
+    (page, other) = (names_of(line[..length]), names_of(line[12 - length..]))
+    for game in [at_last_turn([page], mold, stock), at_last_turn([other, page], mold, stock)] {
+      expect_no_loss(game)
+      for move in [Move.cast(0), Move.carve(15)] {
+        var begun = copy game
+        if begun.play(move) { expect_no_loss(begun) }
+      }
+    }
+  }
+}
+
+fn expect_no_loss(game: Game) {
+  hers = play_out(game)
+  expect hers.purse() >= game.purse()
+  if game.pages_left() > 1 { return }
+
+  // Nor does she get there by giving up on a last page that would at least break even.
+  var poured = copy game
+  _ = poured.play(:cast(0))
+  best = max(purse_after_printing(game, 15), purse_after_printing(poured, 15))
+  expect hers.purse() == max(best, game.purse())
+  expect (hers.pages_left() == 0) == (best >= game.purse())
 }
