@@ -34,7 +34,8 @@ Point at a mold, or Tab to it, to see where its pieces would go. A compartment o
 - A purchase has earned its metal if its pieces were paid at least what they cost. The carving that they saved isn't counted. Pages take bronze before wood, and the oldest free bronze first.
 - The sample is three extra pages, written with the same frequencies as the rest. They aren't printed.
 - The advisor adds half a sighting to each of the twelve symbols. Her appraisals are rough, and she can be beaten.
-- She finishes the book if she can, whatever the wood costs, so her tags count the carving that a mold would save. Once it can't be finished, they count only its pay, and she prints what pays best.
+- Until turn 24 she works to finish the book if she can, whatever the wood costs, so her tags count the carving that a mold would save. Once it can't be finished, they count only its pay, and she prints what pays best.
+- Following her through turn 24 never closes below just waiting, and on a tie she prints. So she passes over even a mold with a good tag, if the last page would still lose money.
 
 ## The rules that it keeps
 

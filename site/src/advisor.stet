@@ -61,15 +61,24 @@ fn desk_demand(game: Game, symbol: Symbol, tied_up: Int) -> Int {
   max(tied_up + (needs.last() else 0), needs.last_items(game.printing_turns_left()).sum())
 }
 
-// The mold that she would pour, or none if she expects no gain from any that can be poured.
+// The mold that she would pour, or none if she expects no gain from any that can be poured. On the
+// last turn, a mold's gain is no use if it only makes a losing page lose less.
 pub fn best_mold(game: Game) -> Int? {
   gains = game.offer().map(mold => if game.can_cast(mold) { appraise(game, mold) } else { 0 })
   best = try gains.find_max_by(gain => gain)
-  if gains[best] > 0 { best } else { none }
+  if gains[best] <= 0 { return none }
+  if game.shop.is_last_turn() and not is_repaid_at_once(game, game.offer()[best]) { return none }
+  best
+}
+
+fn is_repaid_at_once(game: Game, mold: Mold) -> Bool {
+  var poured = copy game.shop
+  poured.cast(mold)
+  game.desk().any(page => profit(poured, page) >= accounts.mold_price(mold))
 }
 
 // While the book can be finished, she prints the page that loses least to wood, and spends a spare
-// turn if even that needs carving.
+// turn if even that needs carving. Otherwise, and on the last turn, she prints only what pays.
 pub fn next_move(game: Game) -> Move {
   // Playing on in a copy of the game would show her the pages to come.
   claim Game.play never called
@@ -85,7 +94,7 @@ pub fn next_move(game: Game) -> Move {
   }
 
   if best_mold(game) is some(index) { return :cast(index) }
-  if not game.can_be_finished() { return print_what_pays(game) }
+  if game.shop.is_last_turn() or not game.can_be_finished() { return print_what_pays(game) }
   desk = game.desk()
   page = desk.min_by(waiting => loss_to_wood(game, waiting)) else return :wait
   if game.shop.can_print(page) { return :print(page.number) }
@@ -111,13 +120,13 @@ fn loss_to_wood(game: Game, page: Page) -> Int {
 
 fn print_what_pays(game: Game) -> Move {
   desk = game.desk()
-  page = desk.max_by(waiting => profit(game, waiting)) else return :wait
+  page = desk.max_by(waiting => profit(game.shop, waiting)) else return :wait
   if game.shop.can_print(page) { return :print(page.number) }
-  if profit(game, page) >= 0 { :carve(page.number) } else { :wait }
+  if profit(game.shop, page) >= 0 { :carve(page.number) } else { :wait }
 }
 
-fn profit(game: Game, page: Page) -> Int {
-  accounts.page_pay(game.shop, page) - game.shop.missing(page).size * carving_price
+fn profit(shop: Shop, page: Page) -> Int {
+  accounts.page_pay(shop, page) - shop.missing(page).size * carving_price
 }
 
 // The game as it would end if she took it over.
