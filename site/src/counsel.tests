@@ -86,3 +86,13 @@ test "on turn 24 she leaves a last page whose wood costs more than the bonus" wi
   follow_advice(tab)
   expect text_of(tab, ".verdict .total dd") == "−54"
 }
+
+test "in a book that can't be finished, she carves because it pays" with test_tabs {
+  tab = open_tab("/")
+  stock_up(tab)
+  wait_turns(tab, 15)
+  press_page(tab, 3)
+  tab.click("Ask her advice")
+  expect text_of(tab, "#turn, #advice")
+    == "Turn 23 of 24 | It would pay for its wood, so I'd carve for page 1."
+}
