@@ -1,6 +1,6 @@
 import test_tabs { css, open_tab }
-import ./book { Page }
-import ./helpers { page_of, spell }
+import ./book { Book, BookNumber, Page }
+import ./helpers { careless_moves, page_of, play_all, spell }
 import ./journal { Journal }
 import ./playing { drawn, follow_advice, load, pour, press_page, stock_up, text_of, wait_turns }
 import ./symbols { Symbol }
@@ -95,4 +95,40 @@ test "in a book that can't be finished, she carves because it pays" with test_ta
   tab.click("Ask her advice")
   expect text_of(tab, "#turn, #advice")
     == "Turn 23 of 24 | It would pay for its wood, so I'd carve for page 1."
+}
+
+// Whether printing a page on every turn that has one binds the book.
+fn binds_if_hurried(take game: Game) -> Bool {
+  while not game.is_over() {
+    if game.desk().first() is some(page) {
+      _ = game.play(:carve(page.number))
+      expect game.play(:print(page.number))
+    } else {
+      expect game.play(:wait)
+    }
+  }
+
+  game.pages_left() == 0
+}
+
+test "the reason that she gives is true, however the game has been played" (
+  number: BookNumber,
+  seed: u32,
+) {
+  var game = Game(Book(number))
+  for move in careless_moves(Book(number), seed) {
+    if advisor.next_move(game) is :carve(page) {
+      var after = copy game
+      if binds_if_hurried(game) {
+        expect advice(game) == "There's no turn to spare, so I'd carve for page {page}."
+        expect after.play(:wait) and not binds_if_hurried(after)
+      } else {
+        expect advice(game) == "It would pay for its wood, so I'd carve for page {page}."
+        play_all(edit after, [:carve(page), :print(page)])
+        expect after.purse() >= game.purse()
+      }
+    }
+
+    _ = game.play(move)
+  }
 }
