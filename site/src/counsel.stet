@@ -38,7 +38,9 @@ fn advice(game: Game) -> Text {
   match advisor.next_move(game) {
     :cast(index) =>
       "I'd pour {symbols.describe(game.offer()[index].symbols)}. My tags show the profit I expect."
-    :carve(number) => "There's no turn to spare, so I'd carve for page {number}."
+    :carve(number) if game.can_be_finished() =>
+      "There's no turn to spare, so I'd carve for page {number}."
+    :carve(number) => "It would pay for its wood, so I'd carve for page {number}."
     :print(number) => "I'd print page {number}."
     :wait => "I'd spend nothing more, and wait a turn."
   }
