@@ -12,7 +12,6 @@ It's a web page of HTML and SVG, written in Stet. Stet's pages are experimental,
 ## Questions for the owner
 
 - **Should a save outlast a change of the rules?** It's a book's number and a list of moves, so a new price, or a new way to make books, would turn it into a different game without a word. A test fails if that happens to one saved game. The alternative is to save the rules' version too, and keep the old rules or tell the player.
-- **Should saved carving count toward earning its metal?** The advisor's tags count it and the shelf doesn't, so about 3 in 10 of her own purchases are shown as not having earned theirs.
 - **How good does the advisor have to be?** In 41 of the 9,999 books she closes below 150, so doing nothing beats her. She also tends to lose money if she takes over an empty shop in mid-game. Doing better would take planning ahead, and would raise the scores to beat.
 - **Should a book that's all wood get the bonus?** It does. Printing in order with only wood never closes above 30 coins, so it's no shortcut.
 
@@ -31,7 +30,8 @@ Point at a mold, or Tab to it, to see where its pieces would go. A compartment o
 - "For two turns" means the next two. Type that prints on turn 7 is free again on turn 10.
 - Type that would be free only after turn 24 is too late. A page counts its places as missing, the type case shows "–" for it, and the press says "Not back in time". Nor does the foundry promise molds after turn 24.
 - Wood stays in the shop, and is tied up and returned like bronze.
-- A purchase has earned its metal if its pieces were paid at least what they cost. The carving that they saved isn't counted. Pages take bronze before wood, and the oldest free bronze first.
+- A purchase has earned its metal if its pieces were paid at least what they cost. The carving that they saved isn't counted, so that the shelf adds up to the purse. The advisor's tags do count it, so a mold tagged +4 can show −4 on the shelf, and she and the shelf each say which they mean.
+- Pages take bronze before wood, and the oldest free bronze first.
 - The sample is three extra pages, written with the same frequencies as the rest. They aren't printed.
 - The advisor adds half a sighting to each of the twelve symbols. Her appraisals are rough, and she can be beaten.
 - Until turn 24 she works to finish the book if she can, whatever the wood costs, so her tags count the carving that a mold would save. Once it can't be finished, they count only its pay, and she prints what pays best.

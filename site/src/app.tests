@@ -1,5 +1,5 @@
-import test_tabs { css, open_tab }
-import ./playing { press_page, stock_up, text_of, wait_turns }
+import test_tabs { BrowserTab, css, open_tab }
+import ./playing { pour, press_page, stock_up, text_of, wait_turns }
 
 with test_tabs
 
@@ -12,6 +12,28 @@ test "the workshop and the ending both fit a phone" {
   expect not tab.overflows_horizontally(css("html"))
   wait_turns(tab, 17)
   expect tab.is_visible("Your shelf") and not tab.overflows_horizontally(css("html"))
+}
+
+fn expect_shown_whole(tab: BrowserTab, words: Str, panel: Str) {
+  (inner, outer) = (tab.bounding_box(css(words)), tab.bounding_box(css(panel)))
+  expect outer.x <= inner.x and inner.x + inner.width <= outer.x + outer.width
+  expect outer.y <= inner.y and inner.y + inner.height <= outer.y + outer.height
+  expect not tab.overflows_horizontally(css(words)) and not tab.overflows_horizontally(css("html"))
+}
+
+test "the words about saved carving fit a desktop and a phone" {
+  set_time_limit(120s)
+  (width, height) = each((1280, 800), (360, 740))
+  tab = open_tab("/")
+  tab.resize(width, height)
+  tab.click("Ask her advice")
+  pour(tab, 4)
+
+  // A mold of five different symbols makes her longest advice.
+  expect text_of(tab, "#advice").starts_with("I'd pour 1 Rain, 1 Eye, 1 Pine, 1 Boat, 1 Bell.")
+  expect_shown_whole(tab, "#advice", panel: ".counsel")
+  wait_turns(tab, 23)
+  expect_shown_whole(tab, "#earned", panel: ".purchases header")
 }
 
 test "holding Enter makes one move" {

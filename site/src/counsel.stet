@@ -36,8 +36,11 @@ fn reading(forecast: Forecast) -> Text {
 
 fn advice(game: Game) -> Text {
   match advisor.next_move(game) {
-    :cast(index) =>
-      "I'd pour {symbols.describe(game.offer()[index].symbols)}. My tags show the profit I expect."
+    :cast(index) => {
+      mold = symbols.describe(game.offer()[index].symbols)
+      basis = if game.can_be_finished() { ", counting carving saved" } else { "" }
+      "I'd pour {mold}. My tags show the profit I expect{basis}."
+    }
     :carve(number) if game.can_be_finished() =>
       "There's no turn to spare, so I'd carve for page {number}."
     :carve(number) => "It would pay for its wood, so I'd carve for page {number}."

@@ -1,6 +1,6 @@
 import test_tabs { css, open_tab }
 import ./book { Book, BookNumber, Page }
-import ./helpers { careless_moves, page_of, play_all, spell }
+import ./helpers { book_of, careless_moves, page_of, play_all, spell, wait_until }
 import ./journal { Journal }
 import ./playing { drawn, follow_advice, load, pour, press_page, stock_up, text_of, wait_turns }
 import ./symbols { Symbol }
@@ -58,7 +58,8 @@ test "she tags the molds only when she's asked, and until one is poured" with te
   tab.click("Ask her advice")
   expect text_of(tab, ".tag") == "+26 | +32 | +42 | +65"
   expect tab.count(css(".best")) == 1 and tab.count(css("#mold-4 .best")) == 1
-  expect text_of(tab, "#advice").starts_with("I'd pour 1 Rain, 4 Boat.")
+  expect text_of(tab, "#advice")
+    == "I'd pour 1 Rain, 4 Boat. My tags show the profit I expect, counting carving saved."
 
   stock_up(tab)
   pour(tab, 4)
@@ -131,4 +132,12 @@ test "the reason that she gives is true, however the game has been played" (
 
     _ = game.play(move)
   }
+}
+
+test "she says that her tags count carving only while the book can be finished" {
+  var game = Game(book_of("moon", List.filled(15, "moon"), mold: "moon"))
+  wait_until(edit game, 10)
+  expect advice(game) == "I'd pour 1 Moon. My tags show the profit I expect, counting carving saved."
+  wait_until(edit game, 11)
+  expect advice(game) == "I'd pour 1 Moon. My tags show the profit I expect."
 }

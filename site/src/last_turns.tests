@@ -16,6 +16,8 @@ test "turn 24 promises neither type nor molds" {
   expect tab.count(css("#page-14 .lacking")) == 2 and tab.count(css("#page-14 .tied-up")) == 0
   expect text_of(tab, ".press li") == "Page 6 Not back in time | Page 15 Not back in time"
   expect text_of(tab, ".legend li") == "Bronze | Wood | 2 Back in 2 turns | Missing"
+  expect text_of(tab, "#advice")
+    == "I'd pour 2 Gate. My tags show the profit I expect, counting carving saved."
 
   pour(tab, 1)
   expect text_of(tab, ".foundry header p") == "Poured. That was the last mold."
@@ -36,6 +38,17 @@ test "type that's back by turn 24 counts down, and the rest is missing" {
 
   wait_turns(tab, 1)
   expect text_of(tab, ".desk li p") == "Page 2 4 missing | Page 4 5 missing | Page 5 3 missing"
+}
+
+test "the shelf says why a mold that was tagged +4 shows −4" {
+  tab = open_tab("/")
+  follow_advice_until(tab, 24)
+  expect text_of(tab, "#mold-1 .best") == "+4"
+  pour(tab, 1)
+  press_page(tab, 14)
+  expect text_of(tab, "#earned")
+    == "9 of 13 earned their metal, not counting carving saved. The circles count pages printed."
+  expect text_of(tab, "#purchase-24 b") == "−4"
 }
 
 // How many turns a player really waits for something, or none if the game ends first.

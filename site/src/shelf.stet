@@ -22,7 +22,8 @@ pub view Shelf() {
           "You poured no bronze."
         } else {
           earned = @purchases.count(purchase => purchase.earned_its_metal())
-          "{earned} of {@purchases.size} earned their metal. The circles count pages printed."
+          "{earned} of {@purchases.size} earned their metal, not counting carving saved. "
+          "The circles count pages printed."
         }
       </p>
     </header>

@@ -22,7 +22,8 @@ test "each purchase shows its pieces' work and its profit" {
   expect text_of(tab, "#purchase-5 text") == "1 | 2 | 1 | 1"
   expect text_of(tab, ".trees b") == "+2 | +3 | −5 | −9 | −5 | −12"
   expect text_of(tab, ".earned small") == "Turn 1 | Turn 2"
-  expect text_of(tab, "#earned").starts_with("2 of 6 earned their metal.")
+  expect text_of(tab, "#earned")
+    == "2 of 6 earned their metal, not counting carving saved. The circles count pages printed."
 }
 
 test "choosing a purchase lights up what it printed, until it's chosen again" {
