@@ -1,5 +1,7 @@
 import test_tabs { css, open_tab }
-import ./playing { drawn, press_page, stock_up, text_of, wait_turns }
+import ./playing {
+  amount, drawn, follow_advice_until, pour, press_page, stock_up, text_of, wait_turns,
+}
 
 with test_tabs
 
@@ -63,4 +65,31 @@ test "the last page's button includes the bonus" {
 
   // This shop has only wood, so the bonus is all that the page pays.
   expect text_of(tab, "#page-15 button").ends_with(" +20")
+}
+
+test "the last page's Print button quotes what pressing it pays" {
+  tab = open_tab("/")
+  follow_advice_until(tab, 24)
+  pour(tab, 1)
+  expect text_of(tab, "#purse") == "251" and text_of(tab, "#page-14 button") == "Print +53"
+  press_page(tab, 14)
+  expect text_of(tab, "#purse") == "304"
+}
+
+test "all through a book, the purse moves by just what a page's button quotes" {
+  tab = open_tab("/")
+  stock_up(tab)
+  for number in 1..=15 {
+    button = "#page-{number} button"
+    carving = text_of(tab, button)
+    before = amount(text_of(tab, "#purse"))
+    if carving.starts_with("Carve") { press_page(tab, number) }
+    printing = text_of(tab, button)
+    carved = amount(text_of(tab, "#purse"))
+    press_page(tab, number)
+
+    (cost, pay) = (before - carved, amount(text_of(tab, "#purse")) - carved)
+    expect printing == "Print +{pay}"
+    expect carving == if cost == 0 { printing } else { "Carve {cost / 4} for −{cost} then +{pay}" }
+  }
 }

@@ -29,6 +29,8 @@ pub fn pour(tab: BrowserTab, position: Int) { tab.click(css("#mold-{position}"))
 
 pub fn text_of(tab: BrowserTab, selector: Str) -> Text { tab.texts(css(selector)).join(" | ") }
 
+pub fn amount(text: Str) -> Int { text.replace("−", "-").to_int() else panic("not an amount") }
+
 // Spends 95 coins on 5 Gates, 1 River, 2 Moons, 3 Rains, 2 Eyes and 6 Boats, and so reaches turn 7.
 pub fn stock_up(tab: BrowserTab) {
   pour(tab, 1)  // gate gate

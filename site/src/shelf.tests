@@ -1,7 +1,7 @@
 import test_tabs { css, open_tab }
 import ./book { Book }
 import ./helpers { spell }
-import ./playing { drawn, play_short_game, pour, press_page, stock_up, text_of, wait_turns }
+import ./playing { amount, drawn, play_short_game, pour, press_page, stock_up, text_of, wait_turns }
 
 with test_tabs
 
@@ -41,8 +41,6 @@ test "a game of nothing but waiting ends with a bare shelf" {
   wait_turns(tab, 24)
   expect tab.count(css(".gap")) == 15 and text_of(tab, "#earned") == "You poured no bronze."
 }
-
-fn amount(text: Str) -> Int { text.replace("−", "-").to_int() else panic("not an amount") }
 
 test "a bound book is all on the shelf, whose purchases add up to the purse" {
   tab = open_tab("/")
