@@ -264,3 +264,23 @@ fn expect_no_loss(game: Game) {
   expect hers.purse() == max(best, game.purse())
   expect (hers.pages_left() == 0) == (best >= game.purse())
 }
+
+test "while the book can be finished, the page that she picks really loses least to wood" (
+  number: BookNumber,
+  seed: u32,
+) {
+  var game = Game(Book(number))
+  for move in careless_moves(Book(number), seed) {
+    if game.pages_left() > 25 - game.shop.turn { break }
+    if next_move(game) is :carve(picked) | :print(picked) {
+      // How far each page falls short of what it would bring if it were all in bronze.
+      losses = Map.of(game.desk(), page => {
+        gain = purse_after_printing(game, page.number) - game.purse()
+        (page.number, 3 * page.symbols.size - gain)
+      })
+      expect losses.get(picked) == losses.values().min()
+    }
+
+    _ = game.play(move)
+  }
+}

@@ -137,7 +137,18 @@ test "the reason that she gives is true, however the game has been played" (
 test "she says that her tags count carving only while the book can be finished" {
   var game = Game(book_of("moon", List.filled(15, "moon"), mold: "moon"))
   wait_until(edit game, 10)
-  expect advice(game) == "I'd pour 1 Moon. My tags show the profit I expect, counting carving saved."
+  expect advice(game)
+    == "I'd pour 1 Moon. My tags show the profit I expect, counting carving saved."
   wait_until(edit game, 11)
   expect advice(game) == "I'd pour 1 Moon. My tags show the profit I expect."
+}
+
+test "of two pages that are ready, she prints the one that uses no wood" with test_tabs {
+  tab = open_tab("/")
+  stock_up(tab)
+  pour(tab, 1)
+  press_page(tab, 1)
+  tab.click("Ask her advice")
+  expect text_of(tab, "#purse, #state-1, #state-3") == "41 | Page 1 Ready | Page 3 Ready"
+  expect text_of(tab, "#advice") == "I'd print page 3."
 }
