@@ -9,12 +9,6 @@ It's a web page of HTML and SVG, written in Stet. Stet's pages are experimental,
     stet prove          # proves the claims
     stet release        # writes the site to site/dist
 
-## Questions for the owner
-
-- **Should a save outlast a change of the rules?** It's a book's number and a list of moves, so a new price, or a new way to make books, would turn it into a different game without a word. A test fails if that happens to one saved game. The alternative is to save the rules' version too, and keep the old rules or tell the player.
-- **How good does the advisor have to be?** In 41 of the 9,999 books she closes below 150, so doing nothing beats her. She also tends to lose money if she takes over an empty shop in mid-game. Doing better would take planning ahead, and would raise the scores to beat.
-- **Should a book that's all wood get the bonus?** It does. Printing in order with only wood never closes above 30 coins, so it's no shortcut.
-
 ## How to play
 
 For six turns you only stock up, and pouring a mold ends the turn. After that, up to three pages wait on the desk, and on each turn you can:
@@ -30,12 +24,15 @@ Point at a mold, or Tab to it, to see where its pieces would go. A compartment o
 - "For two turns" means the next two. Type that prints on turn 7 is free again on turn 10.
 - Type that would be free only after turn 24 is too late. A page counts its places as missing, the type case shows "–" for it, and the press says "Not back in time". Nor does the foundry promise molds after turn 24.
 - Wood stays in the shop, and is tied up and returned like bronze.
-- A purchase has earned its metal if its pieces were paid at least what they cost. The carving that they saved isn't counted, so that the shelf adds up to the purse. The advisor's tags do count it, so a mold tagged +4 can show −4 on the shelf, and she and the shelf each say which they mean.
+- A book that's all wood keeps its bonus.
+- A purchase has earned its metal if its pieces were paid at least what they cost. The carving that they saved isn't counted, so that the shelf adds up to the purse. The advisor's tags count it while the book can be finished, so a mold tagged +4 can show −4 on the shelf, and she and the shelf each say which they mean.
 - Pages take bronze before wood, and the oldest free bronze first.
 - The sample is three extra pages, written with the same frequencies as the rest. They aren't printed.
 - The advisor adds half a sighting to each of the twelve symbols. Her appraisals are rough, and she can be beaten.
-- Until turn 24 she works to finish the book if she can, whatever the wood costs, so her tags count the carving that a mold would save. Once it can't be finished, they count only its pay, and she prints what pays best.
+- She doesn't plan ahead, and needn't. So she can lose money, above all when she takes over a poorly stocked shop. Even from the start, she closes below 150 in 41 of the 9,999 books.
+- Until turn 24 she works to finish the book if she can, whatever the wood costs, and picks the page that loses least to wood, counting lost pay as well as carving. While the book can be finished, her tags count the carving that a mold would save. Once it can't, they count only its pay, and she prints what pays best.
 - Following her through turn 24 never closes below just waiting, and on a tie she prints. So she passes over even a mold with a good tag, if the last page would still lose money.
+- A save must never silently turn into a different game. It's a book's number and a list of moves, so a change to a price, a rule of play or the way that books are made has to keep the old rules for it, or tell the player. A test in journal.tests pins one saved game, and has to stay.
 
 ## The rules that it keeps
 
@@ -43,11 +40,12 @@ Point at a mold, or Tab to it, to see where its pieces would go. A compartment o
 
 The proofs cover calls that don't panic or overflow. They stop at the rules' answers, so none says what's drawn, or which move a button makes.
 
-**Type** (shop.stet and game.stet)
+**Type** (shop.stet, game.stet and marks.stet)
 
 - **A page prints exactly when every symbol has its own free piece, counting repeats.** Each printed symbol has a piece that bears it, and no piece stands in two places. A page takes bronze before wood, and the oldest first.
 - **Tied-up type always returns on schedule.** A piece is away for the two turns after it prints, and free at the start of the third. No move loses a piece, rewrites a print or skips a turn.
 - Pouring adds exactly the chosen mold's pieces, and carving exactly those that the chosen page is short of. No other move adds any.
+- A place on a waiting page is never marked as tied up until a turn after the 24th. That it's then shown as missing is only tested.
 
 **Turns** (game.stet)
 
@@ -69,16 +67,17 @@ The proofs cover calls that don't panic or overflow. They stop at the rules' ans
 - **She appraises from a count of exactly the pages that you've seen:** the sample, the printed pages and the desk. She never plays ahead to choose a move, and the whole text is withheld until the game is over. What she makes of the count is only tested, as is that the screen shows the same count.
 - **She leaves some chance for every symbol,** seen or not. Its share is its sightings plus a half, out of all the sightings plus six, to within rounding.
 - **A symbol that she has seen more often gets a larger share,** and equal sightings get equal shares. That's proved for up to a million sightings, and a game has at most 216.
-- Once the book can't be finished, she never advises a carving that costs more than its page promises to pay.
+- On turn 24, or once the book can't be finished, she never advises a carving that costs more than its page promises to pay.
+- On turn 24, she advises a mold only if a page on the desk would then promise enough to pay for it, and for any wood that the page still needed. That her moves together close no lower than waiting is only tested.
 
 A book is also proved to have 3 sample pages, 15 numbered pages and 24 offers, and "another book" is never the one that's open. That last proof relies on Stet's experimental model of a page's state.
 
 ### Only tested
 
-- **The advisor:** her appraisals and play, that her shares add up to one, the total that she quotes for unseen symbols, that her advice can always be followed, and that changing unseen pages or later offers changes none of it. The last two are tried on every turn of generated games. Her tags for a book's last page, and her play in an unfinished book's last three turns, are compared with what the moves really bring.
+- **The advisor:** her appraisals and play, that her shares add up to one, the total that she quotes for unseen symbols, that her advice can always be followed, and that changing unseen pages or later offers changes none of it. The last two are tried on every turn of generated games. Her tags for a book's last page, and her play in an unfinished book's last three turns, are compared with what the moves really bring. So are the page that she picks, her reason for carving, and her play from any point in turn 24, where she has to print a last page that breaks even.
 - **The money:** that carving leaves a page's promised pay as it was, and the chart's history of the purse.
 - What's on a book's pages and molds, the countdowns on tied-up type, saving, Undo, and that Tab lights up what a pointer does.
-- **Everything that's drawn.** The page tests read figures and drawings back from games of book 1377. They follow the advisor's count through a whole game, and add up a full shelf.
+- **Everything that's drawn.** The page tests read figures and drawings back from games of book 1377. They follow the advisor's count through a whole game, add up a full shelf, and compare each page's button with the purse. In 20 other books, what the last four turns promise is compared with what waiting brings.
 
 The shop is also compared with a plain model on generated moves, and so are whole games with their money.
 
