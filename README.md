@@ -45,7 +45,7 @@ The proofs cover calls that don't panic or overflow. They stop at the rules' ans
 - **A page prints exactly when every symbol has its own free piece, counting repeats.** Each printed symbol has a piece that bears it, and no piece stands in two places. A page takes bronze before wood, and the oldest first.
 - **Tied-up type always returns on schedule.** A piece is away for the two turns after it prints, and free at the start of the third. No move loses a piece, rewrites a print or skips a turn.
 - Pouring adds exactly the chosen mold's pieces, and carving exactly those that the chosen page is short of. No other move adds any.
-- A place on a waiting page is never marked as tied up until a turn after the 24th. That it's then shown as missing is only tested.
+- No countdown on a waiting page runs past turn 24. That such a place counts as missing instead, and that the type case and the press agree, is only tested.
 
 **Turns** (game.stet)
 
