@@ -278,6 +278,7 @@ test "while the book can be finished, the page that she picks really loses least
         gain = purse_after_printing(game, page.number) - game.purse()
         (page.number, 3 * page.symbols.size - gain)
       })
+
       expect losses.get(picked) == losses.values().min()
     }
 
