@@ -19,6 +19,20 @@ For six turns you only stock up, and pouring a mold ends the turn. After that, u
 
 Point at a mold, or Tab to it, to see where its pieces would go. A compartment of the type case lights up its symbol in the same way. Ask the advisor if you want her appraisal. Undo takes back this turn's pouring and carving. The game is saved in the browser, and a book's number always gives the same pages and molds, so a friend can try yours.
 
+### A commission
+
+That's an ordinary game, which is what a first visit opens. "New book" also offers a commission, and so does an ordinary game's ending. A number gives the same pages and molds in both kinds, and the kind is saved with the game.
+
+In a commission, a page is **due** three turns after its first turn on the desk, or on turn 24 if that's sooner. After that it's **late**, but it stays on the desk, and still counts toward the bonus. A symbol in bronze pays:
+
+| Coins | On a page that's |
+|-|-|
+| 5 | **sealed**, which is on time and all bronze |
+| 3 | on time, with some wood |
+| 1 | late |
+
+Wood still pays nothing, and the other prices and rules are the same. Each page says when it's due, and whether your bronze can seal it by then if nothing else is printed. The foundry's red dots also mark pieces that would replace wood on a page that isn't late. The shelf credits a piece with the 5, 3 or 1 that each of its pages paid, and the score to beat is the advisor's in the same commission.
+
 ## Where the brief was open
 
 - "For two turns" means the next two. Type that prints on turn 7 is free again on turn 10.
