@@ -6,6 +6,7 @@ import ./accounts
 import ./book { Book, Mold, Page, last_turn, page_count }
 import ./shop { Shop }
 import ./symbols { Symbol }
+import ./terms { Kind }
 
 // No pages arrive during these turns, and pouring a mold ends them.
 pub const stocking_turns = 6
@@ -33,11 +34,11 @@ pub type Game { book: Book, pub readonly shop: Shop }
     every earlier in 0..later { @shop.prints[earlier].page.number != print.page.number }
   }
 
-pub fn Game.new(take book: Book) -> Game {
+pub fn Game.new(take book: Book, kind: Kind = :ordinary) -> Game {
   require book.is_numbered(), book.pages.size <= page_count
-  claim result.book == old book and result.shop == Shop()
+  claim result.book == old book and result.shop == Shop(kind)
 
-  Game { book, shop: Shop() }
+  Game { book, shop: Shop(kind) }
 }
 
 pub fn Game.is_stocking(self) -> Bool { @shop.turn <= stocking_turns }
@@ -137,7 +138,7 @@ pub fn Game.can_take_back(self) -> Bool { @shop.pieces.any(piece => piece.made_o
 
 // Returns false if the move isn't allowed.
 pub fn Game.play(edit self, move: Move) -> Bool {
-  claim @book == old @book
+  claim @book == old @book and @shop.kind == old @shop.kind
   claim result or @shop == old @shop
 
   // No move loses a piece or rewrites a print, and time only goes forward, a turn at a time.
@@ -149,6 +150,18 @@ pub fn Game.play(edit self, move: Move) -> Bool {
   claim if result and move is :print(_) | :wait { @shop.turn == old @shop.turn + 1 }
   claim if result and move is :cast(_) { @shop.turn == old @shop.turn + Int(old @shop.turn <= 6) }
   claim if move is :carve(_) { @shop.turn == old @shop.turn }
+
+  // In a commission, a page is due three turns after its first on the desk, or on turn 24 if that's
+  // sooner. That turn never moves.
+  claim every page in @desk() {
+    if @shop.kind == :commission and not (old @desk()).has(page) {
+      @shop.due_turn(page) == min(@shop.turn + 3, 24)
+    }
+  }
+
+  claim every page: Page {
+    if (old @shop).due_turn(page) is some(due) { @shop.due_turn(page) == due }
+  }
 
   // The page that's printed is the one asked for, and its type is tied up from the turn of asking.
   claim if result and move is :print(number) {

@@ -15,6 +15,26 @@ test "pages arrive on turn 7, three at first and then one for each that's printe
   expect game.desk().map(page => page.number) == [1, 3, 4] and game.seen_pages().size == 5
 }
 
+test "a commission's page is due three turns after it arrives, and by turn 24" {
+  var game = Game(book_of("moon", List.filled(6, "moon"), mold: "moon moon moon"), :commission)
+  wait_until(edit game, 8)
+  play_all(edit game, [:cast(0), :print(2), :wait])
+  expect game.desk().map(page => game.shop.due_turn(page) else 0) == [10, 10, 12]
+  expect game.desk().all(page => not game.shop.is_late(page))
+  wait_until(edit game, 11)
+  expect game.desk().map(page => game.shop.is_late(page)) == [true, true, false]
+
+  wait_until(edit game, 19)
+  play_all(edit game, [:print(1), :wait, :print(3)])
+  expect game.desk().map(page => game.shop.due_turn(page) else 0) == [12, 23, 24]
+}
+
+test "an ordinary game's pages are never due" {
+  var game = small_game()
+  wait_until(edit game, 24)
+  expect game.desk().all(page => game.shop.due_turn(page) is none and not game.shop.is_late(page))
+}
+
 test "the pages seen are the sample and all that have been on the desk, all through a game" (
   number: BookNumber,
   seed: u32,

@@ -1,7 +1,9 @@
 // The shop's type, and the rules for printing with it. The claims here write out the two turns as a
 // number, so that they don't depend on the constant that the code uses.
 import ./book { Mold, Page, last_turn }
+import ./game { desk_size, stocking_turns }
 import ./symbols { Symbol }
+import ./terms { Kind, turns_allowed }
 
 pub const turns_tied_up = 2
 
@@ -21,6 +23,7 @@ pub fn Print.returns_on(self) -> Int { @turn + turns_tied_up + 1 }
 // Whether a piece is tied up is worked out from the prints, so there's no step that gives type back
 // and could be missed.
 pub type Shop {
+  pub readonly kind: Kind,
   pub readonly turn: Int = 1,
   pub readonly pieces: List<Piece> = [],
   pub readonly prints: List<Print> = [],
@@ -51,16 +54,32 @@ spec fn are_apart(earlier: Print, later: Print) -> Bool {
   later.turn - earlier.turn > 2 or every id in later.pieces { not earlier.pieces.has(id) }
 }
 
-pub fn Shop.new() -> Shop {
+pub fn Shop.new(kind: Kind = :ordinary) -> Shop {
+  claim result.kind == kind
   claim result.turn == 1 and result.pieces.is_empty() and result.prints.is_empty()
 
-  Shop {}
+  Shop { kind }
 }
 
 pub fn Shop.is_last_turn(self) -> Bool { @turn == last_turn }
 
 // Whether the game lasts long enough for something that's so many turns away.
 pub fn Shop.has_time_for(self, turns: Int) -> Bool { @turn + turns <= last_turn }
+
+// None in an ordinary game, or if the page hasn't arrived. The first pages come when the stocking
+// is over, and each print brings one more for the turn after it.
+pub fn Shop.due_turn(self, page: Page) -> Int? {
+  if @kind == :ordinary { return none }
+  turn_before = if page.number <= desk_size {
+    stocking_turns
+  } else {
+    (try @prints.get(page.number - desk_size - 1)).turn
+  }
+
+  min(turn_before + 1 + turns_allowed, last_turn)
+}
+
+pub fn Shop.is_late(self, page: Page) -> Bool { @due_turn(page) is some(due) and @turn > due }
 
 pub fn Shop.owned(self, symbol: Symbol, material: Material) -> Size {
   @pieces.count(piece => piece.symbol == symbol and piece.material == material)
