@@ -3,14 +3,12 @@
 import ./book
 import ./shop { Material, Piece, PieceId, Print, Shop, are_distinct }
 import ./symbols { Symbol }
+import ./terms { Grade }
 
 pub const starting_purse = 150
 pub const bronze_price = 5
 pub const carving_price = 4
 pub const binding_bonus = 20
-
-// The patron pays this for each symbol that's printed from bronze, and nothing for one from wood.
-pub const symbol_pay = 3
 
 pub fn piece_count(shop: Shop, material: Material) -> Size {
   shop.pieces.count(piece => piece.material == material)
@@ -30,9 +28,9 @@ pub fn costs(shop: Shop, material: Material) -> Int {
 }
 
 pub fn takings(shop: Shop) -> Int {
-  claim result == 3 * shop.prints.sum(print => in_bronze(print.pieces, shop.pieces))
+  claim result == shop.prints.sum(print => pay_of(print, shop.pieces))
 
-  shop.prints.sum(print => pay_for(shop, print.pieces))
+  shop.prints.sum(print => pay_for(shop, print.pieces, print.grade))
 }
 
 pub fn bonus(shop: Shop) -> Int {
@@ -44,9 +42,22 @@ pub spec fn in_bronze(used: [PieceId], owned: [Piece]) -> Int {
   used.count(id => id < owned.size and owned[id].material == :bronze)
 }
 
+// What so many symbols in bronze pay, on a page of this grade.
+spec fn bronze_pay(grade: Grade, count: Int) -> Int {
+  match grade {
+    :sealed => 5 * count
+    :ordinary | :with_wood => 3 * count
+    :late => count
+  }
+}
+
+pub spec fn pay_of(print: Print, owned: [Piece]) -> Int {
+  bronze_pay(print.grade, in_bronze(print.pieces, owned))
+}
+
 pub spec fn coins(shop: Shop) -> Int {
   150
-    + 3 * shop.prints.sum(print => in_bronze(print.pieces, shop.pieces))
+    + shop.prints.sum(print => pay_of(print, shop.pieces))
     + (if shop.prints.size == 15 { 20 } else { 0 })
     - 5 * shop.pieces.count(piece => piece.material == :bronze)
     - 4 * shop.pieces.count(piece => piece.material == :wood)
@@ -71,7 +82,7 @@ pub proof fn wood_costs_its_price(earlier: Shop, later: Shop) {
 // What the latest print brought in.
 pub spec fn last_pay(shop: Shop) -> Int {
   print = shop.prints.last() else return 0
-  3 * in_bronze(print.pieces, shop.pieces) + (if shop.prints.size == 15 { 20 } else { 0 })
+  pay_of(print, shop.pieces) + (if shop.prints.size == 15 { 20 } else { 0 })
 }
 
 pub proof fn a_print_adds_its_pay(earlier: Shop, later: Shop) {
@@ -89,14 +100,14 @@ fn purse_after(shop: Shop, turn: Int) -> Int {
   later_prints = shop.prints.filter(print => print.turn > turn)
   later_pieces = shop.pieces.filter(piece => piece.made_on > turn)
   later_bonus = if later_prints.is_empty() { 0 } else { bonus(shop) }
-  earned_since = later_prints.sum(print => pay_for(shop, print.pieces)) + later_bonus
+  earned_since = later_prints.sum(print => pay_for(shop, print.pieces, print.grade)) + later_bonus
   purse(shop) - earned_since + later_pieces.sum(piece => price(piece.material))
 }
 
 pub fn mold_price(mold: book.Mold) -> Int { mold.symbols.size * bronze_price }
 
-pub fn pay_for(shop: Shop, pieces: [PieceId]) -> Int {
-  pieces.count(id => shop.pieces[id].material == :bronze) * symbol_pay
+pub fn pay_for(shop: Shop, pieces: [PieceId], grade: Grade) -> Int {
+  pieces.count(id => shop.pieces[id].material == :bronze) * grade.rate
 }
 
 // What a page would pay if it were printed now, with anything that's missing carved in wood.
@@ -105,11 +116,13 @@ pub fn page_pay(shop: Shop, page: book.Page) -> Int {
 
   pieces = List.filled_by(page.symbols.size, at => shop.piece_for(page, at))
   binds_the_book = shop.prints.size + 1 == book.page_count
-  pay_for(shop, pieces.filter_map(id => id)) + (if binds_the_book { binding_bonus } else { 0 })
+  pay = pay_for(shop, pieces.filter_map(id => id), shop.grade_for(page))
+  pay + (if binds_the_book { binding_bonus } else { 0 })
 }
 
 pub spec fn pay_due(shop: Shop, page: book.Page) -> Int {
-  3 * bronze_places(shop, page, page.symbols.size) + (if shop.prints.size == 14 { 20 } else { 0 })
+  bronze_pay(shop.grade_for(page), bronze_places(shop, page, page.symbols.size))
+    + (if shop.prints.size == 14 { 20 } else { 0 })
 }
 
 // How many of a page's first `count` symbols would be printed from bronze.
@@ -130,8 +143,8 @@ pub proof fn a_print_fills_its_bronze_places(shop: Shop, page: book.Page, used: 
   }
 }
 
-// A piece of bronze, and how many pages it has printed.
-pub data Service { id: PieceId, symbol: Symbol, uses: Size }
+// A piece of bronze, how many pages it has printed, and what they paid for it.
+pub data Service { id: PieceId, symbol: Symbol, uses: Size, earned: Int }
 
 // A mold that was poured. A turn has at most one, so the turn tells them apart.
 pub data Purchase { key turn: Int, pieces: List<Service> }
@@ -147,13 +160,13 @@ pub fn Purchase.cost(self) -> Int {
 }
 
 pub fn Purchase.earnings(self) -> Int {
-  claim result == 3 * @pieces.sum(piece => piece.uses)
+  claim result == profit_of(@pieces) + 5 * @pieces.size
 
-  @pieces.sum(piece => piece.uses) * symbol_pay
+  @pieces.sum(piece => piece.earned)
 }
 
 pub spec fn profit_of(pieces: [Service]) -> Int {
-  3 * pieces.sum(piece => piece.uses) - 5 * pieces.size
+  pieces.sum(piece => piece.earned) - 5 * pieces.size
 }
 
 pub fn Purchase.profit(self) -> Int {
@@ -195,7 +208,7 @@ pub fn purchases(shop: Shop) -> List<Purchase> {
   var by_turn = Map<Int, List<Service>>()
   for id, piece in shop.pieces {
     invariant by_turn.values().sum(pieces => profit_of(pieces))
-      == 3 * shop.prints.sum(print => in_bronze(print.pieces, shop.pieces[..id]))
+      == shop.prints.sum(print => pay_of(print, shop.pieces[..id]))
         - 5 * shop.pieces[..id].count(it => it.material == :bronze)
     invariant every turn, pieces in by_turn {
       every service in pieces { is_credited_fairly(shop, turn, service) }
@@ -209,10 +222,12 @@ pub fn purchases(shop: Shop) -> List<Purchase> {
       pieces.map(service => Int(service.id)) == poured_on(shop, turn, id)
     }
 
-    proof a_piece_adds_its_uses(shop.prints, shop.pieces, id)
+    proof a_piece_adds_its_pay(shop.prints, shop.pieces, id)
     if piece.material == :wood { continue }
     uses = shop.prints.count(print => print.pieces.has(id))
-    by_turn.get_or_insert(piece.made_on, []).push(Service { id, symbol: piece.symbol, uses })
+    earned = shop.prints.sum(print => if print.pieces.has(id) { print.grade.rate } else { 0 })
+    service = Service { id, symbol: piece.symbol, uses, earned }
+    by_turn.get_or_insert(piece.made_on, []).push(service)
   }
 
   by_turn.map((turn, pieces) => Purchase { turn, pieces })
@@ -231,22 +246,24 @@ spec fn is_credited_fairly(shop: Shop, turn: Int, service: Service) -> Bool {
     and piece.made_on == turn
     and piece.symbol == service.symbol
     and service.uses == shop.prints.count(print => print.pieces.has(service.id))
+    and service.earned == credit_for(shop.prints, service.id)
+}
+
+// One symbol's pay from each page that a piece printed.
+spec fn credit_for(prints: [Print], id: PieceId) -> Int {
+  prints.sum(print => bronze_pay(print.grade, Int(print.pieces.has(id))))
 }
 
 // The purse counts pay by page, and the shelf counts it by piece. They agree because no piece
 // stands twice on a page.
-proof fn a_piece_adds_its_uses(prints: [Print], owned: [Piece], id: PieceId) {
+proof fn a_piece_adds_its_pay(prints: [Print], owned: [Piece], id: PieceId) {
   require id < owned.size, every print in prints { are_distinct(print.pieces) }
-  claim prints.sum(print => in_bronze(print.pieces, owned[..id + 1]))
-    == prints.sum(print => in_bronze(print.pieces, owned[..id]))
-      + (if owned[id].material == :bronze {
-        prints.count(print => print.pieces.has(id))
-      } else {
-        0
-      })
+  claim prints.sum(print => pay_of(print, owned[..id + 1]))
+    == prints.sum(print => pay_of(print, owned[..id]))
+      + (if owned[id].material == :bronze { credit_for(prints, id) } else { 0 })
 
   if prints.last() is some(last) {
-    a_piece_adds_its_uses(prints[..prints.size - 1], owned, id)
+    a_piece_adds_its_pay(prints[..prints.size - 1], owned, id)
     a_piece_stands_once(last.pieces, owned, id)
   }
 }

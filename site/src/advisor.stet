@@ -1,11 +1,12 @@
 // What the advisor thinks a mold is worth, and how she would play. She knows only what the player
 // does.
-import ./accounts { bronze_price, carving_price, symbol_pay }
+import ./accounts { bronze_price, carving_price }
 import ./book { Mold, Page }
 import ./forecast { Forecast }
 import ./game { Game, Move }
 import ./shop { Material, Shop, turns_tied_up }
 import ./symbols { Symbol }
+import ./terms { Grade }
 
 // A piece can print only one page in each run of this many.
 const run_length = turns_tied_up + 1
@@ -32,7 +33,7 @@ fn piece_gain(game: Game, forecast: Forecast, symbol: Symbol, extra: Int) -> F64
 
   // In a book that can't be finished, no page has to be carved for.
   saving = if game.can_be_finished() { carvings * F64(carving_price) } else { 0.0 }
-  uses * F64(symbol_pay) + saving - F64(bronze_price)
+  uses * F64(Grade.ordinary.rate) + saving - F64(bronze_price)
 }
 
 // How many of the remaining runs of pages she expects to need at least `extra` more of a symbol
@@ -114,7 +115,7 @@ pub proof fn a_last_mold_is_repaid(game: Game, index: Int, poured: Shop) {
 }
 
 fn loss_to_wood(game: Game, page: Page) -> Int {
-  unpaid = page.symbols.size * symbol_pay - accounts.page_pay(game.shop, page)
+  unpaid = page.symbols.size * Grade.ordinary.rate - accounts.page_pay(game.shop, page)
   unpaid + game.shop.missing(page).size * carving_price
 }
 

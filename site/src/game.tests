@@ -1,5 +1,6 @@
 import ./book { BookNumber }
 import ./helpers { book_of, careless_moves, play_all, wait_until }
+import ./terms { Grade }
 
 fn small_game() -> Game {
   Game(book_of("moon", ["moon moon", "bell", "moon", "eye", "pine"], mold: "moon moon"))
@@ -27,6 +28,33 @@ test "a commission's page is due three turns after it arrives, and by turn 24" {
   wait_until(edit game, 19)
   play_all(edit game, [:print(1), :wait, :print(3)])
   expect game.desk().map(page => game.shop.due_turn(page) else 0) == [12, 23, 24]
+}
+
+test "a commission pays 5 for a seal, 3 on time with wood and 1 when late, and nothing for wood" {
+  (page, turn, pay) = each(
+    ("moon moon", 7, 10),
+    ("moon moon", 10, 10),
+    ("moon moon", 11, 2),
+    ("moon bell moon", 10, 6),
+    ("moon bell moon", 11, 2),
+    ("bell", 7, 0),
+  )
+  var game = Game(book_of("moon", [page], mold: "moon moon"), :commission)
+  play_all(edit game, [:cast(0)])
+  wait_until(edit game, turn)
+  _ = game.play(:carve(1))
+  before = game.purse()
+  expect game.play(:print(1)) and game.purse() == before + pay
+}
+
+test "careless commissions have pages of all three grades" {
+  grades = List.filled_by(20, seed => seed).flat_map(seed => {
+    var game = Game(Book(1377), :commission)
+    for move in careless_moves(Book(1377), u32(seed), :commission) { _ = game.play(move) }
+    game.shop.prints.map(print => print.grade)
+  })
+
+  expect [Grade.sealed, :with_wood, :late].all(grade => grades.count(it => it == grade) >= 10)
 }
 
 test "an ordinary game's pages are never due" {
@@ -86,7 +114,7 @@ test "turn 24 is the last" {
 }
 
 test "the purchases' profits account for every coin" (number: BookNumber, choices: [u8; 24]) {
-  var game = Game(Book(number))
+  var game = Game(Book(number), each(Kind.ordinary, Kind.commission))
   for choice in choices {
     _ = game.play(:cast(choice % 5))
     desk = game.desk()
@@ -105,9 +133,13 @@ data ModelPiece { symbol: Symbol, poured_on: Int?, back_on: Int = 0, earned: Int
 
 // README's rules as they'd be played on a table, with a running purse and a pile of pages.
 type Model {
+  kind: Kind,
   offers: List<List<Mold>>,
   pile: List<Page>,
   desk: List<Page> = [],
+  due_turns: Map<Int, Int> = Map(),
+  sealed_pages: List<Int> = [],
+  late_pages: List<Int> = [],
   pieces: List<ModelPiece> = [],
   turn: Int = 1,
   purse: Int = 150,
@@ -121,7 +153,11 @@ fn Model.is_over(self) -> Bool { @turn == 25 or @is_bound() }
 fn Model.end_turn(edit self) {
   @history.push(@purse)
   @turn += 1
-  while @turn >= 7 and @desk.size < 3 and not @pile.is_empty() { @desk.push(@pile.remove(0)) }
+  while @turn >= 7 and @desk.size < 3 and not @pile.is_empty() {
+    page = @pile.remove(0)
+    if @kind == :commission { @due_turns[page.number] = min(@turn + 3, 24) }
+    @desk.push(page)
+  }
 }
 
 // Returns the pieces that the page would take, and the symbols that are left without one.
@@ -160,8 +196,19 @@ fn Model.play(edit self, move: Move) -> Bool {
       at = @desk.find_where(it => it.number == number) else return false
       (taken, lacking) = @pick(@desk[at])
       if not lacking.is_empty() { return false }
+      var rate = 3
+      if @due_turns.get(number) is some(due) {
+        if @turn > due {
+          rate = 1
+          @late_pages.push(number)
+        } else if taken.all(id => @pieces[id].poured_on is not none) {
+          rate = 5
+          @sealed_pages.push(number)
+        }
+      }
+
       for id in taken {
-        pay = if @pieces[id].poured_on is none { 0 } else { 3 }
+        pay = if @pieces[id].poured_on is none { 0 } else { rate }
         @purse += pay
         @pieces[id].earned += pay
         @pieces[id].back_on = @turn + 3
@@ -189,14 +236,22 @@ fn Model.shelf(self) -> List<(Int, List<Symbol>, Int, Bool)> {
   shelf
 }
 
+fn pages_graded(game: Game, grade: Grade) -> List<Int> {
+  game.shop.prints.filter(print => print.grade == grade).map(print => print.page.number)
+}
+
 test "a whole game agrees with one that's played on a table" (number: BookNumber, seed: u32) {
-  dealt = Book(number)
-  var game = Game(dealt), model = Model { offers: dealt.offers, pile: dealt.pages }
-  for move in careless_moves(dealt, seed) {
+  (dealt, kind) = (Book(number), each(Kind.ordinary, Kind.commission))
+  var game = Game(dealt, kind), model = Model { kind, offers: dealt.offers, pile: dealt.pages }
+  for move in careless_moves(dealt, seed, kind) {
     expect game.play(move) == model.play(move)
     expect game.shop.turn == model.turn and game.is_over() == model.is_over()
     expect game.desk() == model.desk and game.purse() == model.purse
+    expect game.desk().all(page => game.shop.due_turn(page) == model.due_turns.get(page.number))
   }
+
+  expect pages_graded(game, :sealed) == model.sealed_pages
+  expect pages_graded(game, :late) == model.late_pages
 
   expect accounts.history(game.shop) == model.history
   expect accounts.purchases(game.shop)
@@ -205,8 +260,9 @@ test "a whole game agrees with one that's played on a table" (number: BookNumber
 }
 
 test "a page costs and pays what its button says" (number: BookNumber, seed: u32) {
-  var game = Game(Book(number))
-  for move in careless_moves(Book(number), seed) {
+  kind = each(Kind.ordinary, Kind.commission)
+  var game = Game(Book(number), kind)
+  for move in careless_moves(Book(number), seed, kind) {
     for page in game.desk() {
       var after = copy game
       _ = after.play(:carve(page.number))

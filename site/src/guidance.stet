@@ -1,11 +1,12 @@
 // What to do next, what the inks mean, and the rules in full.
 import widgets/dialog
-import ./accounts { binding_bonus, bronze_price, carving_price, symbol_pay }
+import ./accounts { binding_bonus, bronze_price, carving_price }
 import ./book { last_turn, page_count }
 import ./game { Game, stocking_turns }
 import ./marks { Mark }
 import ./session
 import ./sheet { Swatch }
+import ./terms { Grade }
 
 pub view Prompt() {
   <div class="prompt">
@@ -17,7 +18,7 @@ pub view Prompt() {
 fn prompt(game: Game) -> Text {
   if game.is_stocking() {
     return "Stock up for a book of {page_count} pages. Study the sample, then pour a mold. "
-      + "A piece earns {symbol_pay} coins each time it prints, and is then tied up for two turns."
+      + "A piece earns {Grade.ordinary.rate} coins each time it prints, and is then tied up for two turns."
   }
 
   (pages, turns) = (game.pages_left(), game.printing_turns_left())
@@ -63,7 +64,7 @@ pub view Rules(on.close) {
       <li>
         <b>"Print "</b>
         "one page, or wait. Every symbol needs its own free piece, counting repeats, and each one "
-        "in bronze pays {symbol_pay} coins. That type is then tied up for the next two turns."
+        "in bronze pays {Grade.ordinary.rate} coins. That type is then tied up for the next two turns."
       </li>
     </ol>
     <Legend/>

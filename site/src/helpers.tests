@@ -2,6 +2,7 @@ import random { Rng }
 import ./book { Book, Mold, Page }
 import ./game { Game, Move }
 import ./symbols { Symbol }
+import ./terms { Kind }
 
 // Reads symbols by name, as in "moon moon bell".
 pub fn spell(names: Str) -> List<Symbol> {
@@ -31,8 +32,8 @@ pub fn wait_until(edit game: Game, turn: Int) {
 
 // The moves that a careless player tries in a whole game, including those that are refused. Games
 // end both ways: with the book bound, and out of time.
-pub fn careless_moves(book: Book, seed: u32) -> List<Move> {
-  var game = Game(book), rng = random.new(seed), moves = List<Move>()
+pub fn careless_moves(book: Book, seed: u32, kind: Kind = :ordinary) -> List<Move> {
+  var game = Game(book, kind), rng = random.new(seed), moves = List<Move>()
   while not game.is_over() {
     move = careless_move(game, edit rng)
     _ = game.play(move)

@@ -3,7 +3,7 @@
 import ./book { Mold, Page, last_turn }
 import ./game { desk_size, stocking_turns }
 import ./symbols { Symbol }
-import ./terms { Kind, turns_allowed }
+import ./terms { Grade, Kind, turns_allowed }
 
 pub const turns_tied_up = 2
 
@@ -15,7 +15,7 @@ pub data Piece { symbol: Symbol, material: Material, made_on: Int }
 pub type PieceId = Size
 
 // A page that was printed, with the piece that stood for each of its symbols.
-pub data Print { turn: Int, page: Page, pieces: List<PieceId> }
+pub data Print { turn: Int, page: Page, pieces: List<PieceId>, grade: Grade }
 
 // The turn on which this print's type is free again.
 pub fn Print.returns_on(self) -> Int { @turn + turns_tied_up + 1 }
@@ -153,13 +153,37 @@ pub fn Shop.can_print(self, page: Page) -> Bool {
   Symbol.all.all(symbol => @shortage(page, symbol) == 0)
 }
 
+// How many of a page's places free bronze can't fill.
+pub fn Shop.bronze_gaps(self, page: Page) -> Size {
+  var gaps: Size = 0
+  for at in 0..page.symbols.size {
+    if not @is_bronze_at(page, at) { gaps += 1 }
+  }
+
+  gaps
+}
+
+fn Shop.is_bronze_at(self, page: Page, at: Size) -> Bool {
+  @piece_for(page, at) is some(id) and @pieces[id].material == :bronze
+}
+
+// The grade that a page would get if it were printed now, with anything that's missing carved.
+pub fn Shop.grade_for(self, page: Page) -> Grade {
+  if @kind == :ordinary { return :ordinary }
+  if @is_late(page) { return :late }
+  if @bronze_gaps(page) == 0 { :sealed } else { :with_wood }
+}
+
 // Returns false, and changes nothing, if there isn't enough free type.
 pub fn Shop.print(edit self, page: Page) -> Bool {
   claim result == old @can_print(page)
   claim @turn == old @turn and @pieces == old @pieces
   claim @prints.size == old @prints.size + Int(result) and @prints.starts_with(old @prints)
   claim if result {
-    @prints.last() is some(last) and last.turn == @turn and last.page == page
+    @prints.last() is some(last)
+      and last.turn == @turn
+      and last.page == page
+      and last.grade == old @grade_for(page)
   }
 
   // A symbol's repeats take its free pieces in order.
@@ -171,7 +195,7 @@ pub fn Shop.print(edit self, page: Page) -> Bool {
   }
 
   if not @can_print(page) { return false }
-  @prints.push(Print { turn: @turn, page, pieces: @set_type(page) })
+  @prints.push(Print { turn: @turn, page, pieces: @set_type(page), grade: @grade_for(page) })
   true
 }
 
