@@ -1,13 +1,17 @@
-// A game as it's saved: a book's number and the moves made. The game is rebuilt by playing them, so
-// not even a save that was edited by hand can break a rule.
+// A game as it's saved: its kind, a book's number and the moves made. The game is rebuilt by
+// playing them, so not even a save that was edited by hand can break a rule.
 import json { Json }
 import ./book { Book, BookNumber }
 import ./game { Game, Move }
+import ./terms { Kind }
 
-pub data Journal is Json { book: BookNumber, moves: List<Move> = [] }
+pub data Journal { book: BookNumber, kind: Kind = :ordinary, moves: List<Move> = [] }
+
+// An ordinary game's save names no kind, just as it didn't before there were commissions.
+pub Journal is Json { omits_defaults = true }
 
 pub fn Journal.replay(self) -> Game {
-  var game = Game(Book(@book))
+  var game = Game(Book(@book), @kind)
   for move in @moves { _ = game.play(move) }
   game
 }
@@ -20,7 +24,7 @@ pub fn Journal.add(edit self, move: Move) {
 
 // A save that was edited, or made before a change of prices, may end with moves that are refused.
 pub fn Journal.take_back(edit self) {
-  var game = Game(Book(@book)), last_allowed = 0
+  var game = Game(Book(@book), @kind), last_allowed = 0
   for at, move in @moves {
     if game.play(move) { last_allowed = at }
   }

@@ -1,5 +1,6 @@
 import json
 import ./helpers { careless_moves }
+import ./playing { old_save }
 import ./shop { Shop }
 
 test "only this turn's moves can be taken back, and refused ones aren't kept" {
@@ -33,8 +34,9 @@ test "Undo steps back through a turn's purchases, and never past its start" (
   seed: u32,
 ) {
   // The shop as the turn began, and after each purchase since.
-  var journal = Journal { book: number }, stages: List<Shop> = [Shop()]
-  for move in careless_moves(Book(number), seed) {
+  kind = each(Kind.ordinary, Kind.commission)
+  var journal = Journal { book: number, kind }, stages: List<Shop> = [Shop(kind)]
+  for move in careless_moves(Book(number), seed, kind) {
     before = journal.moves.size
     journal.add(move)
     if journal.moves.size == before { continue }
@@ -63,4 +65,15 @@ test "a game that was saved by an earlier version still plays out as it did" {
   ]
   game = json.decode<Journal>(`{"book":1377,"moves":[` + moves.join(",") + `]}`).replay()
   expect (game.shop.prints.size, game.purse()) == (15, 304)
+}
+
+test "an ordinary game is saved in the same words as before there were commissions" {
+  expect json.encode(json.decode<Journal>(old_save())) == old_save()
+}
+
+// This pins a commission's save in the same way.
+test "the same moves, saved as a commission, close on 392" {
+  text = old_save().replace(`"moves"`, `"kind":"commission","moves"`)
+  journal = json.decode<Journal>(text)
+  expect journal.replay().purse() == 392 and json.encode(journal) == text
 }

@@ -1,13 +1,15 @@
-// Choosing a book by its number.
+// Choosing a book by its number, and the kind of game to play with it.
 import widgets/dialog
 import ./book { BookNumber, book_count }
 import ./session
+import ./terms { Kind }
 
 pub view Library(on.close) {
   var number: BookNumber? = session.another_book()
+  var kind = session.kind
 
   fn start() {
-    if session.start(@number else return) { on.close() }
+    if session.start(@number else return, @kind) { on.close() }
   }
 
   <dialog.Dialog aria-label="Start a new book" on.close={on.close()}>
@@ -19,6 +21,24 @@ pub view Library(on.close) {
         <input inputmode="numeric" value={edit @number}/>
         <small>"From 1 to {book_count}"</small>
       </label>
+      <fieldset>
+        <legend>"Kind of game"</legend>
+        for choice in Kind.all {
+          <div class="kind">
+            <label>
+              <input
+                type="radio"
+                name="kind"
+                checked={@kind == choice}
+                aria-describedby="about-{choice.name}"
+                on.change={@kind = choice}
+              />
+              {choice.label}
+            </label>
+            <small id="about-{choice.name}">{choice.summary}</small>
+          </div>
+        }
+      </fieldset>
       if session.game.shop.turn > 1 and not session.game.is_over() {
         <p class="loss">"This gives up your game of book {session.book_number}."</p>
       }

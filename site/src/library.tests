@@ -1,5 +1,6 @@
 import test_tabs { css, open_tab }
-import ./playing { pour, text_of, wait_turns }
+import ./game { Move }
+import ./playing { old_save, open_commission, pour, stock_up, text_of, wait_turns }
 
 with test_tabs
 
@@ -8,7 +9,7 @@ test "giving up a game is warned of, and can be canceled" {
   pour(tab, 1)
   tab.click("New book")
   expect tab.is_visible("This gives up your game of book 1377.")
-  tab.type(css("dialog input"), "42")
+  tab.type(css("dialog [inputmode]"), "42")
   tab.press("escape")
   expect text_of(tab, "#book, #purse") == "Book 1377 | 140"
 }
@@ -16,7 +17,7 @@ test "giving up a game is warned of, and can be canceled" {
 test "a number that's no book can't be started" {
   tab = open_tab("/")
   tab.click("New book")
-  tab.type(css("dialog input"), each("", "0", "10000", "moon"))
+  tab.type(css("dialog [inputmode]"), each("", "0", "10000", "moon"))
   tab.press("enter")
   expect tab.is_disabled("Start")
   tab.click("Cancel")
@@ -28,7 +29,7 @@ test "two people who choose one number get the same game" {
   pour(tabs[0], 1)
   for tab in tabs {
     tab.click("New book")
-    tab.type(css("dialog input"), "42")
+    tab.type(css("dialog [inputmode]"), "42")
     tab.click("Start")
   }
 
@@ -50,9 +51,55 @@ test "a game that the tab hadn't heard of is warned of before it's given up" {
   tab = open_tab("/")
   tab.store(:local, "enough-type-game", `{"book":42,"moves":["wait"]}`, is_heard: false)
   tab.click("New book")
-  tab.type(css("dialog input"), "7")
+  tab.type(css("dialog [inputmode]"), "7")
   tab.click("Start")
   expect tab.is_visible("This gives up your game of book 42.")
   tab.click("Start")
   expect text_of(tab, "#book") == "Book 7"
+}
+
+test "a new book can be a commission, which has the same pages and molds, and is saved as one" {
+  tab = open_tab("/")
+  opening = text_of(tab, ".foundry")
+  sample = tab.name_of(css(".desk li:first-child .sheet"))
+  tab.click("New book")
+  expect tab.is_checked("Ordinary") and not tab.is_checked("Commission")
+  expect text_of(tab, "dialog fieldset small")
+    == "Pages can wait, and pay the same on any turn. | "
+      + "Pages fall due, and pay most on time and all in bronze."
+  tab.type(css("dialog [inputmode]"), "1377")
+  tab.click("Commission")
+  tab.click("Start")
+  tab.reload()
+  expect text_of(tab, "#book") == "Book 1377 · Commission"
+  expect text_of(tab, ".foundry") == opening
+  expect tab.name_of(css(".desk li:first-child .sheet")) == sample
+}
+
+test "a commission's ending offers only more commissions" {
+  tab = open_commission(List.filled(24, Move.wait))
+  expect text_of(tab, ".verdict button") == "Print another book | Try this one again"
+  tab.click("Try this one again")
+  expect text_of(tab, "#book, #turn") == "Book 1377 · Commission | Turn 1 of 24"
+  wait_turns(tab, 24)
+  tab.click("Print another book")
+  book = text_of(tab, "#book")
+  expect book.ends_with(" · Commission") and not book.starts_with("Book 1377 ")
+}
+
+test "an old save is an ordinary game, which can be tried as a commission and then left" {
+  tab = open_tab("/")
+  tab.store(:local, "enough-type-game", old_save())
+  tab.reload()
+  expect text_of(tab, "#book, #purse") == "Book 1377 | 304"
+  tab.click("Try it as a commission")
+  expect text_of(tab, "#book, #turn") == "Book 1377 · Commission | Turn 1 of 24"
+
+  tab.click("New book")
+  expect tab.is_checked("Commission") and not tab.is_checked("Ordinary")
+  tab.type(css("dialog [inputmode]"), "1377")
+  tab.click("Ordinary")
+  tab.click("Start")
+  stock_up(tab)
+  expect text_of(tab, "#book, #page-3 :is(p, button)") == "Book 1377 | Page 3 Ready | Print +24"
 }

@@ -14,7 +14,10 @@ pub view Masthead() {
     <hgroup>
       <h1>"Enough Type for the Page"</h1>
       <p>
-        <span id="book">"Book {session.book_number}"</span>
+        <span id="book">
+          "Book {session.book_number}"
+          if session.kind == :commission { " · {session.kind.label}" }
+        </span>
         <span class="tagline">" · A game of bronze, wood and guesswork"</span>
       </p>
     </hgroup>

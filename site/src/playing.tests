@@ -8,7 +8,8 @@
 //   Page 3    boat gate gate boat rain boat eye boat
 //   Page 4    moon gate boat field moon gate rain moon gate knot rain rain
 import json
-import test_tabs { BrowserTab, css }
+import test_tabs { BrowserTab, css, open_tab }
+import ./game { Move }
 import ./glyphs { strokes }
 import ./journal { Journal }
 import ./symbols { Symbol }
@@ -16,6 +17,13 @@ import ./symbols { Symbol }
 // Shows a game as if another tab had just saved it.
 pub fn load(tab: BrowserTab, journal: Journal) {
   tab.store(:local, "enough-type-game", json.encode(journal))
+}
+
+// Opens a commission of book 1377, in which these moves have been made.
+pub fn open_commission(moves: List<Move> = []) -> BrowserTab {
+  tab = open_tab("/")
+  load(tab, Journal { book: 1377, kind: :commission, moves })
+  tab
 }
 
 pub fn wait_turns(tab: BrowserTab, turns: Int) {
@@ -77,4 +85,20 @@ pub fn drawn(tab: BrowserTab, selector: Str) -> Text {
   }
 
   names.join(" ")
+}
+
+// The advisor's ordinary game of book 1377, as it was saved before there were commissions.
+pub fn old_save() -> Text {
+  moves = [
+    `{"cast":3},{"cast":3},{"cast":1},{"cast":1},{"cast":2},{"cast":3},{"cast":3},{"print":1}`,
+    `{"cast":2},{"print":3},{"cast":3},"wait",{"print":5},{"cast":0},"wait",{"cast":1}`,
+    `{"print":2},{"print":7},{"print":8},{"print":9},{"print":4},"wait",{"cast":1},{"carve":10}`,
+    `{"print":10},{"print":11},{"carve":13},{"print":13},{"print":12},{"print":15},{"carve":6}`,
+    `{"print":6},{"cast":0},{"print":14}`,
+  ]
+  `{"book":1377,"moves":[` + moves.join(",") + `]}`
+}
+
+pub fn old_moves() -> List<Move> {
+  (json.try_decode<Journal>(old_save()) else panic("the old save can't be read")).moves
 }

@@ -3,6 +3,7 @@ import storage
 import ./book { BookNumber, book_count }
 import ./game as rules { Move }
 import ./journal { Journal }
+import ./terms { Kind }
 
 // The Jikji, the oldest surviving book from metal type, was printed in this year.
 const first_book = 1377
@@ -10,6 +11,7 @@ const first_book = 1377
 live saved = storage.slot("enough-type-game", Journal { book: first_book })
 
 pub live book_number: BookNumber = @saved.value.book
+pub live kind: Kind = @saved.value.kind
 pub live game = @saved.value.replay()
 
 // A tab that was asleep may have missed another's saves. A click there wasn't meant for the newer
@@ -32,7 +34,9 @@ pub fn play(move: Move, click: PointerEvent) {
 pub fn take_back() { _ = change_shown_game(it => it.take_back()) }
 
 // Returns false if that would give up a game that wasn't on the screen.
-pub fn start(number: BookNumber) -> Bool { change_shown_game(it => it = Journal { book: number }) }
+pub fn start(number: BookNumber, new_kind: Kind) -> Bool {
+  change_shown_game(it => it = Journal { book: number, kind: new_kind })
+}
 
 // Any book but the one that's open.
 pub fn another_book() -> BookNumber {

@@ -71,8 +71,14 @@ test "a control changes the saved game only if that's the game on the screen" {
     (after_waiting(6, then: [:carve(1)]), [css("button", text: "Undo")].list()),
     (after_waiting(24), [css("button", text: "Try this one again")].list()),
     (after_waiting(24), [css("button", text: "Print another book")].list()),
+    (after_waiting(24), [css("button", text: "Try it as a commission")].list()),
   )
-  newest = each(shown, Journal { ..shown, book: 42 }, after_waiting(6, then: [:carve(1), :cast(0)]))
+  newest = each(
+    shown,
+    Journal { ..shown, book: 42 },
+    Journal { ..shown, kind: :commission },
+    after_waiting(6, then: [:carve(1), :cast(0)]),
+  )
 
   tab = open_tab("/")
   tab.store(:local, "enough-type-game", json.encode(shown))

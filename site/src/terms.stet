@@ -1,9 +1,12 @@
 // The terms on which a book is printed.
+import json { Json }
 
-pub table Kind | label: Str {
-  ordinary     | "Ordinary"
-  commission   | "Commission"
+pub table Kind | label: Str   | summary: Str {
+  ordinary     | "Ordinary"   | "Pages can wait, and pay the same on any turn."
+  commission   | "Commission" | "Pages fall due, and pay most on time and all in bronze."
 }
+
+pub Kind is Json
 
 // In a commission, a page is due this many turns after its first on the desk.
 pub const turns_allowed = 3

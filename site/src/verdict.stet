@@ -5,11 +5,12 @@ import ./book { Book, BookNumber }
 import ./game { Game }
 import ./purse_chart { PurseChart }
 import ./session
+import ./terms { Kind }
 import ./wording
 
 pub view Verdict() {
   live left = session.game.pages_left()
-  live rival = advisor.play_out(Game(Book(session.book_number)))
+  live rival = advisor.play_out(Game(Book(session.book_number), session.kind))
 
   <section class="panel verdict">
     <div>
@@ -22,10 +23,17 @@ pub view Verdict() {
       </h2>
       <p id="comparison">{comparison(session.game.purse(), @rival.purse())}</p>
       <div class="row">
-        <button class="primary" on.click={restart(session.another_book(), event)}>
+        <button class="primary" on.click={restart(session.another_book(), session.kind, event)}>
           "Print another book"
         </button>
-        <button on.click={restart(session.book_number, event)}>"Try this one again"</button>
+        <button on.click={restart(session.book_number, session.kind, event)}>
+          "Try this one again"
+        </button>
+        if session.kind == :ordinary {
+          <button on.click={restart(session.book_number, :commission, event)}>
+            "Try it as a commission"
+          </button>
+        }
       </div>
     </div>
     <Statement/>
@@ -34,8 +42,8 @@ pub view Verdict() {
 }
 
 // These buttons can appear under a double click on the last move, which mustn't clear the shelf.
-fn restart(number: BookNumber, click: PointerEvent) {
-  if click.click_count <= 1 { _ = session.start(number) }
+fn restart(number: BookNumber, kind: Kind, click: PointerEvent) {
+  if click.click_count <= 1 { _ = session.start(number, kind) }
 }
 
 view Statement() {

@@ -36,7 +36,7 @@ test "the second click of a double click doesn't clear the shelf" with test_tabs
   set_time_limit(120s)
   tab = open_tab("/")
   wait_turns(tab, 24)
-  button = each("Print another book", "Try this one again")
+  button = each("Print another book", "Try this one again", "Try it as a commission")
   tab.fire_event(button, "click", detail: "2")
   expect tab.is_visible("Your shelf")
   tab.fire_event(button, "click", detail: "1")
