@@ -13,6 +13,9 @@ ul {
 li { display: flex; flex-direction: column; gap: 0.35rem; margin: 0; animation: arrive 0.45s ease-out; }
 li p { flex: 1; margin: 0; font-size: 0.9rem; line-height: 1.3; text-align: center; }
 li p span { display: inline-block; margin-left: 0.2rem; color: var(--faded); }
+li .due { font-size: 0.8rem; }
+.due.pressing { color: var(--bronze); font-weight: bold; }
+.due.late { color: var(--loss); }
 li button { flex-wrap: wrap; gap: 0 0.4rem; height: auto; padding-inline: 0.25rem; }
 li button small { color: var(--faded); }
 

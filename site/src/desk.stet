@@ -51,9 +51,19 @@ view WaitingPage(page: Page) {
     <p id="state-{page.number}">
       <b>"Page {page.number}"</b>" "<span>{marks.summary(@page_marks)}</span>
     </p>
+    if marks.deadline(session.game.shop, page) is some(deadline) {
+      <p
+        id="due-{page.number}"
+        class="due"
+        class.pressing={session.game.shop.due_turn(page) == session.game.shop.turn}
+        class.late={session.game.shop.is_late(page)}
+      >
+        {deadline}
+      </p>
+    }
     <button
       class.primary={@short == 0}
-      aria-describedby="state-{page.number}"
+      aria-describedby="state-{page.number} due-{page.number}"
       on.click={session.play(@move, event)}
     >
       if @short == 0 {

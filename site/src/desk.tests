@@ -1,6 +1,7 @@
 import test_tabs { css, open_tab }
 import ./playing {
-  amount, drawn, follow_advice_until, pour, press_page, stock_up, text_of, wait_turns,
+  amount, drawn, follow_advice_until, open_commission, pour, press_page, stock_up, text_of,
+  wait_turns,
 }
 
 with test_tabs
@@ -77,7 +78,7 @@ test "the last page's Print button quotes what pressing it pays" {
 }
 
 test "all through a book, the purse moves by just what a page's button quotes" {
-  tab = open_tab("/")
+  tab = if each(true, false) { open_tab("/") } else { open_commission() }
   stock_up(tab)
   for number in 1..=15 {
     button = "#page-{number} button"

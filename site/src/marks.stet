@@ -1,6 +1,7 @@
 // What there is to say about each symbol of a page: what prints it, or why nothing can yet.
 import ./book { Mold, Page }
 import ./shop { PieceId, Shop, turns_tied_up }
+import ./symbols { Symbol }
 
 // A place is lacking if the shop has no piece for it, or none that's back in time.
 pub type Mark = bronze | wood | tied_up(turns: Int) | lacking
@@ -45,10 +46,48 @@ pub fn summary(marks: [Mark]) -> Text {
   }
 }
 
-// For each piece of a mold, whether it would fill a gap on one of the pages.
+// How a page that isn't late stands for its seal, if nothing else is printed meanwhile.
+pub type Seal = ready | coming(turns: Int) | needs(bronze: Int)
+
+pub fn seal_by(shop: Shop, page: Page, due: Int) -> Seal {
+  // Nobody is told to wait for a seal until the page is late.
+  claim if result is :coming(turns) { 1 <= turns <= 2 and shop.turn + turns <= due }
+  claim (result == :ready) == (shop.bronze_gaps(page) == 0)
+
+  if shop.bronze_gaps(page) == 0 { return :ready }
+  var later = copy shop
+  for turns in 1..=turns_tied_up {
+    if shop.turn + turns > due { break }
+    later.end_turn()
+    if later.bronze_gaps(page) == 0 { return :coming(turns) }
+  }
+
+  :needs(later.bronze_gaps(page))
+}
+
+// When a page is due and how it stands for its seal, or none in an ordinary game.
+pub fn deadline(shop: Shop, page: Page) -> Text? {
+  due = try shop.due_turn(page)
+  if shop.is_late(page) { return "Late" }
+  when = if due == shop.turn { "Due now" } else { "Due turn {due}" }
+  match seal_by(shop, page, due) {
+    :ready => "{when} · Seal ready"
+    :coming(turns) => "{when} · Seal in {turns.with_noun("turn", "turns")}"
+    :needs(bronze) => "{when} · Seal needs {bronze} bronze"
+  }
+}
+
+// For each piece of a mold, whether one of the pages has a use for it.
 pub fn needed_pieces(shop: Shop, pages: [Page], mold: Mold) -> List<Bool> {
   List.filled_by(mold.symbols.size, at => {
     symbol = mold.symbols[at]
-    pages.any(page => shop.shortage(page, symbol) > symbol.count_in(mold.symbols[..at]))
+    pages.any(page => wanted(shop, page, symbol) > symbol.count_in(mold.symbols[..at]))
   })
+}
+
+// Bronze fills a page's gaps, and replaces its wood too if it could still be sealed.
+fn wanted(shop: Shop, page: Page, symbol: Symbol) -> Int {
+  if shop.kind == :ordinary or shop.is_late(page) { return shop.shortage(page, symbol) }
+  bronze = shop.free_pieces(symbol).count(id => shop.pieces[id].material == :bronze)
+  symbol.count_in(page.symbols) - bronze
 }

@@ -1,0 +1,66 @@
+// A commission on the screen. These play book 1377, whose first pages are in playing.tests.
+import test_tabs { BrowserTab, css }
+import ./playing { old_moves, open_commission, pour, press_page, stock_up, text_of, wait_turns }
+
+with test_tabs
+
+fn terms_of(tab: BrowserTab, page: Int) -> Text { text_of(tab, "#page-{page} :is(.due, button)") }
+
+test "each page says when it's due, how it stands for its seal, and what it would pay" {
+  tab = open_commission()
+  stock_up(tab)
+  for _ in 1..=2 {
+    expect text_of(tab, "#turn, #purse") == "Turn 7 of 24 | 55"
+    expect terms_of(tab, 1) == "Due turn 10 · Seal needs 1 bronze | Carve 1 for −4 then +18"
+    expect terms_of(tab, 2) == "Due turn 10 · Seal needs 2 bronze | Carve 2 for −8 then +27"
+    expect terms_of(tab, 3) == "Due turn 10 · Seal ready | Print +40"
+    tab.reload()
+  }
+}
+
+test "bronze that replaces wood is marked as needed, and wins back the seal" {
+  tab = open_commission()
+  stock_up(tab)
+  press_page(tab, 1)
+  expect terms_of(tab, 1) == "Due turn 10 · Seal needs 1 bronze | Print +18"
+  expect text_of(tab, "#gaps-4") == "1 needed" and tab.count(css("#mold-4 .needed")) == 1
+  pour(tab, 4)
+  expect terms_of(tab, 1) == "Due turn 10 · Seal ready | Print +35"
+  tab.click("Undo")
+  expect terms_of(tab, 1) == "Due turn 10 · Seal needs 1 bronze | Print +18"
+  pour(tab, 4)
+  press_page(tab, 1)
+  expect text_of(tab, "#purse, #due-4") == "61 | Due turn 11 · Seal needs 1 bronze"
+}
+
+test "a page is on time on its due turn, and late on the next" {
+  tab = open_commission()
+  stock_up(tab)
+  wait_turns(tab, 3)
+  expect terms_of(tab, 3) == "Due now · Seal ready | Print +40"
+  wait_turns(tab, 1)
+  expect terms_of(tab, 3) == "Late | Print +8"
+  expect terms_of(tab, 2) == "Late | Carve 2 for −8 then +9"
+  press_page(tab, 3)
+  expect text_of(tab, "#purse") == "63" and text_of(tab, "#due-4").starts_with("Due turn 15 · ")
+}
+
+test "a seal counts down to bronze that's back by the due turn" {
+  tab = open_commission(old_moves()[..10])
+  expect text_of(tab, "#turn, #due-5") == "Turn 9 of 24 | Due turn 12 · Seal in 2 turns"
+  pour(tab, 4)
+  expect text_of(tab, "#due-5") == "Due turn 12 · Seal in 1 turn"
+}
+
+test "bronze that's back after the due turn is no use to a seal" {
+  tab = open_commission(old_moves()[..17])
+  expect text_of(tab, "#turn, #page-6 p")
+    == "Turn 13 of 24 | Page 6 Ready in 2 turns | Due turn 14 · Seal needs 2 bronze"
+}
+
+test "a page that arrives on turn 22 is due on turn 24" {
+  expect open_commission(old_moves()[..28]).count(css("#page-15")) == 0
+  tab = open_commission(old_moves()[..29])
+  expect text_of(tab, "#turn") == "Turn 22 of 24"
+  expect text_of(tab, "#due-15").starts_with("Due turn 24 · ")
+}
