@@ -33,6 +33,19 @@ pub fn takings(shop: Shop) -> Int {
   shop.prints.sum(print => pay_for(shop, print.pieces, print.grade))
 }
 
+// How many pages have a grade, and what they paid.
+pub fn graded(shop: Shop, grade: Grade) -> (Size, Int) {
+  claim result.0 == shop.prints.count(print => print.grade == grade)
+  claim result.1 == takings_from(shop.prints, shop.pieces, grade)
+
+  prints = shop.prints.filter(print => print.grade == grade)
+  (prints.size, prints.sum(print => pay_for(shop, print.pieces, grade)))
+}
+
+spec fn takings_from(prints: [Print], owned: [Piece], grade: Grade) -> Int {
+  prints.sum(print => if print.grade == grade { pay_of(print, owned) } else { 0 })
+}
+
 pub fn bonus(shop: Shop) -> Int {
   if shop.prints.size == book.page_count { binding_bonus } else { 0 }
 }

@@ -1,6 +1,9 @@
 // A commission on the screen. These play book 1377, whose first pages are in playing.tests.
-import test_tabs { BrowserTab, css }
-import ./playing { old_moves, open_commission, pour, press_page, stock_up, text_of, wait_turns }
+import test_tabs { BrowserTab, css, open_tab }
+import ./game { Move }
+import ./playing {
+  amount, old_moves, old_save, open_commission, pour, press_page, stock_up, text_of, wait_turns,
+}
 
 with test_tabs
 
@@ -63,4 +66,38 @@ test "a page that arrives on turn 22 is due on turn 24" {
   tab = open_commission(old_moves()[..29])
   expect text_of(tab, "#turn") == "Turn 22 of 24"
   expect text_of(tab, "#due-15").starts_with("Due turn 24 · ")
+}
+
+fn pages_with(tab: BrowserTab, mark: Str) -> List<Int> {
+  List.filled_by(15, at => at + 1).filter(page => tab.count(css("#shelf-{page} {mark}")) == 1)
+}
+
+test "the statement has a line for each grade, and the shelf shows and says each page's" {
+  tab = open_commission(old_moves())
+  expect tab.texts(css(".verdict dt"))[1..4] == ["Sealed (9)", "On time with wood (3)", "Late (3)"]
+  expect text_of(tab, ".verdict dd") == "150 | +375 | +81 | +31 | −245 | −20 | +20 | 392"
+  expect pages_with(tab, ".seal") == [1, 3, 5, 7, 8, 9, 11, 12, 15]
+  expect pages_with(tab, ".late") == [2, 4, 6]
+  expect tab.name_of(css("#shelf-1 .seal")) == "Sealed" and text_of(tab, "#shelf-2 .late") == "Late"
+}
+
+test "a purchase is credited with what its pages paid, and its circles still count them" {
+  tab = open_commission(old_moves())
+  expect text_of(tab, "#earned").starts_with("10 of 13 earned their metal,")
+  expect text_of(tab, ".trees b")
+    == "+70 | +51 | −8 | +12 | +62 | +6 | +20 | +28 | +2 | +5 | +6 | −8 | −4"
+  expect 150 + tab.texts(css(".trees b")).sum(text => amount(text)) - 20 + 20 == 392
+  tab.click(css("#purchase-9"))
+  expect text_of(tab, "#story").ends_with("It cost 25 and earned 27.")
+
+  ordinary = open_tab("/", browser: "friend")
+  ordinary.store(:local, "enough-type-game", old_save())
+  expect text_of(tab, ".trees text") == text_of(ordinary, ".trees text")
+  expect ordinary.count(css(".shelf .sheet")) == 15 and ordinary.count(css(".seal, .late")) == 0
+}
+
+test "a commission of nothing but waiting has three empty lines" {
+  tab = open_commission(List.filled(24, Move.wait))
+  expect tab.texts(css(".verdict dt"))[1..4] == ["Sealed (0)", "On time with wood (0)", "Late (0)"]
+  expect text_of(tab, ".verdict dd") == "150 | 0 | 0 | 0 | 0 | 0 | 0 | 150"
 }

@@ -11,7 +11,18 @@ ol {
   list-style: none;
 }
 
-li { --side: clamp(0.15rem, 0.8vw, 0.6rem); margin: 0; padding: 0.6rem var(--side) 0; }
+li {
+  --side: clamp(0.15rem, 0.8vw, 0.6rem);
+  position: relative;
+  margin: 0;
+  padding: 0.6rem var(--side) 0;
+}
+
+/* The seal is on the corner where a page's text ends, so that it covers as little as it can. */
+.seal { position: absolute; z-index: 1; bottom: 0.4rem; left: 0.1rem; width: 23%; min-width: 1.1rem; rotate: -6deg; }
+.seal rect { fill: var(--seal); }
+.seal path { fill: none; stroke: var(--paper); stroke-width: 2.2; }
+.late { padding-inline: 0.25rem; border-radius: 2px; background: var(--night); color: var(--loss); }
 
 /* Side by side, the pages' numbers make up the front of a plank. */
 li span {

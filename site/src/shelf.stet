@@ -5,6 +5,7 @@ import ./casting { Casting }
 import ./marks
 import ./session
 import ./sheet { Sheet }
+import ./shop { Print }
 import ./symbols
 import ./wording
 
@@ -48,17 +49,22 @@ view Pages(chosen: Purchase?) {
     </header>
     <ol>
       for number in 1..=page_count {
+        printed: read Print? = session.game.shop.prints.first_where(it => it.page.number == number)
         <li id="shelf-{number}">
-          if session.game.shop.prints.first_where(it => it.page.number == number) is some(print) {
+          if printed is some(print) {
             <Sheet
               page={print.page}
               marks={print.pieces.map(id => marks.of_piece(session.game.shop, id))}
               lit={print.pieces.map(id => chosen?.has(id) == true)}
             />
+            if print.grade == :sealed { <Seal/> }
           } else {
             <div class="gap">"Not printed"</div>
           }
-          <span>"{number}"</span>
+          <span>
+            "{number}"
+            if printed?.grade == :late { " " <b class="late">"Late"</b> }
+          </span>
         </li>
       }
     </ol>
@@ -70,6 +76,13 @@ view Pages(chosen: Purchase?) {
       }
     </p>
   </section>
+}
+
+view Seal() {
+  <svg class="seal" viewBox="0 0 40 40" role="img" aria-label="Sealed">
+    <rect width="40" height="40" rx="5"/>
+    <path d="M5 5 H35 V35 H5 Z M18 11 H11 V28 H18 M11 19 H18 M23 30 V11 H29 V23 H26"/>
+  </svg>
 }
 
 fn story(purchase: Purchase) -> Text {

@@ -12,10 +12,10 @@ pub Kind is Json
 pub const turns_allowed = 3
 
 // How a page was printed, and what the patron pays for each of its symbols in bronze. Wood is never
-// paid for. A commission's pages get the last three grades.
-pub table Grade | rate: Int {
-  ordinary      | 3
-  sealed        | 5
-  with_wood     | 3
-  late          | 1
+// paid for.
+pub table Grade | rate: Int | kind: Kind | label: Str {
+  ordinary      | 3 | :ordinary | "Pages printed"
+  sealed        | 5 | :commission | "Sealed"
+  with_wood     | 3 | :commission | "On time with wood"
+  late          | 1 | :commission | "Late"
 }

@@ -5,7 +5,7 @@ import ./book { Book, BookNumber }
 import ./game { Game }
 import ./purse_chart { PurseChart }
 import ./session
-import ./terms { Kind }
+import ./terms { Grade, Kind }
 import ./wording
 
 pub view Verdict() {
@@ -51,7 +51,10 @@ view Statement() {
 
   <dl>
     <div><dt>"Opening purse"</dt><dd>"{accounts.starting_purse}"</dd></div>
-    <Line label="Pages printed ({@shop.prints.size})" coins={accounts.takings(@shop)}/>
+    for grade in Grade.all if grade.kind == @shop.kind {
+      (count, coins) = accounts.graded(@shop, grade)
+      <Line label="{grade.label} ({count})" coins={coins}/>
+    }
     <Line
       label="Bronze cast ({accounts.piece_count(@shop, :bronze)})"
       coins={-accounts.costs(@shop, :bronze)}
