@@ -4,6 +4,7 @@ import ./accounts { bronze_price, carving_price }
 import ./book { Mold, Page }
 import ./forecast { Forecast }
 import ./game { Game, Move }
+import ./marks
 import ./shop { Material, Shop, turns_tied_up }
 import ./symbols { Symbol }
 import ./terms { Grade }
@@ -17,7 +18,7 @@ pub fn appraise(game: Game, mold: Mold) -> Int {
   claim before piece_gain(_, forecast, _, _) { forecast == Forecast(game.seen_pages()) }
 
   forecast = Forecast(game.seen_pages())
-  var gain = 0.0
+  var gain = if game.shop.kind == :commission { F64(desk_gain(game, mold)) } else { 0.0 }
   for at, symbol in mold.symbols {
     gain += piece_gain(game, forecast, symbol, extra: symbol.count_in(mold.symbols[..=at]))
   }
@@ -33,12 +34,15 @@ fn piece_gain(game: Game, forecast: Forecast, symbol: Symbol, extra: Int) -> F64
 
   // In a book that can't be finished, no page has to be carved for.
   saving = if game.can_be_finished() { carvings * F64(carving_price) } else { 0.0 }
-  uses * F64(Grade.ordinary.rate) + saving - F64(bronze_price)
+
+  // She hopes to seal the pages of a commission that are still to come.
+  grade: Grade = if game.shop.kind == :commission { :sealed } else { :ordinary }
+  uses * F64(grade.rate) + saving - F64(bronze_price)
 }
 
 // How many of the remaining runs of pages she expects to need at least `extra` more of a symbol
 // than the shop has in these materials. The desk is one run, which she can count, and for the
-// others she has the forecast.
+// others she has the forecast. A commission's desk is left to `desk_gain`.
 fn runs_short(
   game: Game,
   forecast: Forecast,
@@ -49,7 +53,8 @@ fn runs_short(
   owned = materials.sum(material => game.shop.owned(symbol, material))
   free = game.shop.free_pieces(symbol).count(id => materials.has(game.shop.pieces[id].material))
   copies = owned + extra
-  known = if desk_demand(game, symbol, tied_up: owned - free) >= copies { 1.0 } else { 0.0 }
+  is_desk_short = desk_demand(game, symbol, tied_up: owned - free) >= copies
+  known = if game.shop.kind == :ordinary and is_desk_short { 1.0 } else { 0.0 }
   unread = min(game.pages_left(), game.printing_turns_left()) - game.desk().size
   if unread <= 0 { return known }
   pages = min(unread, run_length)
@@ -61,6 +66,44 @@ fn desk_demand(game: Game, symbol: Symbol, tied_up: Int) -> Int {
   needs = game.desk().map(page => symbol.count_in(page.symbols)).sorted()
   max(tied_up + (needs.last() else 0), needs.last_items(game.printing_turns_left()).sum())
 }
+
+// What a mold adds to a commission's desk. A seal hangs on a whole page, so this can't go piece by
+// piece. The desk is one run, so she counts only the page that the mold helps most.
+fn desk_gain(game: Game, mold: Mold) -> Int {
+  var poured = copy game.shop
+  poured.cast(mold)
+  (desk, turns) = (game.desk(), game.printing_turns_left())
+  worths = desk.map(page => worth(game, game.shop, page))
+  var best = 0
+  for at, page in desk {
+    var helped = copy worths
+    helped[at] = worth(game, poured, page)
+    best = max(best, sum_of_best(helped, turns) - sum_of_best(worths, turns))
+  }
+
+  best
+}
+
+// As in `piece_gain`, carving counts only while the book can be finished.
+fn worth(game: Game, shop: Shop, page: Page) -> Int {
+  best_in_time(shop, later => {
+    if game.can_be_finished() { profit(later, page) } else { accounts.page_pay(later, page) }
+  })
+}
+
+// The most that something comes to, now or as the shop's type comes back.
+fn best_in_time(shop: Shop, value: fn(Shop) -> Int) -> Int {
+  var later = copy shop, best = value(shop)
+  for turns in 1..=turns_tied_up {
+    if not shop.has_time_for(turns) { break }
+    later.end_turn()
+    best = max(best, value(later))
+  }
+
+  best
+}
+
+fn sum_of_best(amounts: [Int], count: Int) -> Int { amounts.sorted().last_items(count).sum() }
 
 // The mold that she would pour, or none if she expects no gain from any that can be poured. On the
 // last turn, a mold's gain is no use if it only makes a losing page lose less.
@@ -78,8 +121,9 @@ fn is_repaid_at_once(game: Game, mold: Mold) -> Bool {
   game.desk().any(page => profit(poured, page) >= accounts.mold_price(mold))
 }
 
-// While the book can be finished, she prints the page that loses least to wood, and spends a spare
-// turn if even that needs carving. Otherwise, and on the last turn, she prints only what pays.
+// While an ordinary book can be finished, she prints the page that loses least to wood, and spends
+// a spare turn if even that needs carving. Once a book of either kind can't be, and on the last
+// turn, she prints only what pays.
 pub fn next_move(game: Game) -> Move {
   // Playing on in a copy of the game would show her the pages to come.
   claim Game.play never called
@@ -96,6 +140,7 @@ pub fn next_move(game: Game) -> Move {
 
   if best_mold(game) is some(index) { return :cast(index) }
   if game.shop.is_last_turn() or not game.can_be_finished() { return print_what_pays(game) }
+  if game.shop.kind == :commission { return mind_seals(game) }
   desk = game.desk()
   page = desk.min_by(waiting => loss_to_wood(game, waiting)) else return :wait
   if game.shop.can_print(page) { return :print(page.number) }
@@ -119,11 +164,38 @@ fn loss_to_wood(game: Game, page: Page) -> Int {
   unpaid + game.shop.missing(page).size * carving_price
 }
 
+// In a commission, she takes the page whose pay would gain least by waiting. So one that's about to
+// be late goes first, and one whose seal is on its way is kept back. Of equals, she takes a sealed
+// page, and then the oldest. Carving changes none of that, so she prints the page that she carved
+// for.
+fn mind_seals(game: Game) -> Move {
+  (shop, desk) = (game.shop, game.desk())
+  page = desk.min_by(it => {
+    gain = gain_by_waiting(shop, later => accounts.page_pay(later, it))
+    (gain, shop.grade_for(it) != :sealed)
+  }) else return :wait
+
+  has_spare_turn = game.printing_turns_left() > game.pages_left()
+  if has_spare_turn and gain_by_waiting(shop, later => profit(later, page)) > 0 { return :wait }
+  if shop.can_print(page) { :print(page.number) } else { :carve(page.number) }
+}
+
+fn gain_by_waiting(shop: Shop, value: fn(Shop) -> Int) -> Int {
+  var next = copy shop
+  next.end_turn()
+  best_in_time(next, value) - value(shop)
+}
+
 fn print_what_pays(game: Game) -> Move {
   desk = game.desk()
   page = desk.max_by(waiting => profit(game.shop, waiting)) else return :wait
+  if is_seal_coming(game.shop, page) { return :wait }
   if game.shop.can_print(page) { return :print(page.number) }
   if profit(game.shop, page) >= 0 { :carve(page.number) } else { :wait }
+}
+
+fn is_seal_coming(shop: Shop, page: Page) -> Bool {
+  shop.due_turn(page) is some(due) and marks.seal_by(shop, page, due) is :coming(_)
 }
 
 fn profit(shop: Shop, page: Page) -> Int {

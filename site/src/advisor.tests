@@ -1,5 +1,9 @@
 import ./book { Book, BookNumber }
-import ./helpers { book_of, careless_moves, is_near, mold_of, page_of, play_all, wait_until }
+import ./helpers {
+  book_of, careless_moves, is_near, mold_of, page_of, play_all, purse_after_printing, wait_until,
+}
+import ./playing { old_moves }
+import ./terms { Kind }
 
 fn at_first_page(pages: [Str]) -> Game {
   var game = Game(book_of("moon", pages, mold: "moon"))
@@ -53,8 +57,9 @@ test "her advice can be followed, however the game has been played" (
   number: BookNumber,
   seed: u32,
 ) {
-  var game = Game(Book(number))
-  for move in careless_moves(Book(number), seed) {
+  kind = each(Kind.ordinary, Kind.commission)
+  var game = Game(Book(number), kind)
+  for move in careless_moves(Book(number), seed, kind) {
     var followed = copy game
     expect followed.play(next_move(game))
     _ = game.play(move)
@@ -88,9 +93,9 @@ test "on no turn of a game do later pages or later offers make a difference to h
   number: BookNumber,
   seed: u32,
 ) {
-  original = Book(number)
-  moves = careless_moves(original, seed)
-  var game = Game(original), shown = Set<Int>(), checked_turn = 0
+  (original, kind) = (Book(number), each(Kind.ordinary, Kind.commission))
+  moves = careless_moves(original, seed, kind)
+  var game = Game(original, kind), shown = Set<Int>(), checked_turn = 0
   for at, move in moves {
     for page in game.desk() { shown.add(page.number) }
     if game.shop.turn > checked_turn {
@@ -101,7 +106,7 @@ test "on no turn of a game do later pages or later offers make a difference to h
       }
 
       for edit offer in rewritten.offers[checked_turn..] { offer = [mold_of("bell")] }
-      var other = Game(rewritten)
+      var other = Game(rewritten, kind)
       for earlier in moves[..at] { _ = other.play(earlier) }
       expect opinions(other) == opinions(game)
     }
@@ -144,10 +149,12 @@ test "in the last three turns of an unfinished book, she does as well as waiting
   seed: u32,
   idle_turns: u8,
 ) {
+  kind = each(Kind.ordinary, Kind.commission)
+
   // A player who has done nothing lately may have anything from a full shop to an empty one.
   for turn in 22..=24 {
-    var game = Game(Book(number))
-    for move in careless_moves(Book(number), seed) {
+    var game = Game(Book(number), kind)
+    for move in careless_moves(Book(number), seed, kind) {
       if game.shop.turn < turn - idle_turns % 24 { _ = game.play(move) }
     }
 
@@ -167,12 +174,6 @@ test "wood that's tied up is no reason to pay for bronze that no page needs" {
   var game = at_first_page(["eye", "bell"])
   play_all(edit game, [:carve(1), :print(1)])
   expect appraise(game, mold_of("eye")) == -5
-}
-
-fn purse_after_printing(take game: Game, number: Int) -> Int {
-  _ = game.play(:carve(number))
-  expect game.play(:print(number))
-  game.purse()
 }
 
 test "with one page left, a tag is exactly what its mold adds to printing that page now" (
@@ -199,9 +200,9 @@ test "with one page left, a tag is exactly what its mold adds to printing that p
 }
 
 // Turn 24, with just these pages left. The mold is the only offer, and was poured `stock` times.
-fn at_last_turn(pages: [Str], mold: Str, stock: Size = 0) -> Game {
+fn at_last_turn(pages: [Str], mold: Str, stock: Size = 0, kind: Kind = :ordinary) -> Game {
   printed = 15 - pages.size
-  var game = Game(book_of("moon", List.filled(printed, "eye") + pages, mold))
+  var game = Game(book_of("moon", List.filled(printed, "eye") + pages, mold), kind)
   play_all(edit game, List.filled(stock, Move.cast(0)))
   wait_until(edit game, 24 - printed)
   for number in 1..=printed {
@@ -239,10 +240,14 @@ test "from any point in turn 24, following her closes no lower than waiting" (
   mold_size: u8,
   stock: Few,
 ) {
+  kind = each(Kind.ordinary, Kind.commission)
   mold = names_of(pieces[..2 + mold_size % 4])
   for length in 6..=12 {
     (page, other) = (names_of(line[..length]), names_of(line[12 - length..]))
-    for game in [at_last_turn([page], mold, stock), at_last_turn([other, page], mold, stock)] {
+    for game in [
+      at_last_turn([page], mold, stock, kind),
+      at_last_turn([other, page], mold, stock, kind),
+    ] {
       expect_no_loss(game)
       for move in [Move.cast(0), Move.carve(15)] {
         var begun = copy game
@@ -280,6 +285,145 @@ test "while the book can be finished, the page that she picks really loses least
       })
 
       expect losses.get(picked) == losses.values().min()
+    }
+
+    _ = game.play(move)
+  }
+}
+
+test "she plays the ordinary book 1377 just as she did before there were commissions" {
+  var game = Game(Book(1377))
+  for move in old_moves() { expect next_move(game) == move and game.play(move) }
+}
+
+test "she averages at least 345 over the first 200 commissions, and binds all but one" {
+  set_time_limit(120s)
+  games = List.filled_by(200, index => play_out(Game(Book(index + 1), :commission)))
+  expect games.sum(game => game.purse()) >= 345 * 200
+
+  // Book 125's last page would lose 4 coins on turn 24.
+  expect games.map(game => game.pages_left()) == List.filled_by(200, at => Int(at + 1 == 125))
+}
+
+// A commission on turn 7. The mold is the only offer, and was poured `stock` times.
+fn commission_of(pages: [Str], mold: Str, stock: Size) -> Game {
+  var game = Game(book_of("moon", pages, mold), :commission)
+  play_all(edit game, List.filled(stock, Move.cast(0)))
+  wait_until(edit game, 7)
+  game
+}
+
+test "a tag counts the seal that a mold would win, until the page is late" {
+  var game = commission_of(["moon moon moon bell"], mold: "moon", stock: 3)
+  wait_until(edit game, 10)
+  expect appraise(game, mold_of("bell")) == 20 - 9 + 4 - 5
+  wait_until(edit game, 11)
+  expect appraise(game, mold_of("bell")) == 1 + 4 - 5
+}
+
+test "in a commission that can't be finished, a tag counts the seal but no carving" {
+  var game =
+    commission_of(List.filled(3, "eye") + ["moon moon bell", "eye"], mold: "moon", stock: 2)
+  wait_until(edit game, 23)
+  play_all(edit game, [:carve(1), :print(1)])
+  expect appraise(game, mold_of("bell")) == 15 - 6 - 5
+}
+
+test "she waits for a seal that's coming in time, and else carves before the page is late" {
+  (printed_on, advice) = each((7, Move.wait), (8, Move.carve(2)))
+
+  // The page brings 20 sealed, 9 − 4 with wood and 4 late. Its mold is too dear to pour again.
+  page = "moon moon moon bell"
+  var game = commission_of(["bell", page], mold: page, stock: 1)
+  wait_until(edit game, printed_on)
+  play_all(edit game, [:print(1)])
+  expect next_move(game) == advice
+}
+
+test "she plays out a commission that runs out of time" {
+  var game = Game(Book(1377), :commission)
+  wait_until(edit game, 24)
+  ended = play_out(game)
+  expect ended.is_over() and ended.purse() == 150
+}
+
+test "she prints a page that's due now ahead of a better one that can wait" {
+  var game = commission_of(["eye", "moon", "bell", "moon moon moon"], mold: "moon", stock: 4)
+  wait_until(edit game, 9)
+  play_all(edit game, [:carve(1), :print(1)])
+  expect game.shop.grade_for(game.desk()[2]) == :sealed and next_move(game) == :print(2)
+}
+
+// The most that the purse can come to, by printing a page now or after any wait.
+fn best_by_waiting(take game: Game, number: Int) -> Int {
+  var purses = List<Int>()
+  while not game.is_over() {
+    purses.push(purse_after_printing(game, number))
+    expect game.play(:wait)
+  }
+
+  purses.max() else panic("the game was over")
+}
+
+test "with one page of a commission left, a tag is exactly what its mold adds to the best ending" (
+  number: BookNumber,
+  seed: u32,
+) {
+  var game = Game(Book(number), :commission)
+  for move in careless_moves(Book(number), seed, :commission) {
+    if game.pages_left() == 1 {
+      last = game.desk()[0].number
+      for index, mold in game.offer() {
+        var poured = copy game
+        if not poured.play(:cast(index)) { continue }
+        expect appraise(game, mold) == best_by_waiting(poured, last) - best_by_waiting(game, last)
+      }
+    }
+
+    _ = game.play(move)
+  }
+}
+
+test "from any point in a careless commission's turn 24, she closes no lower than waiting" (
+  number: BookNumber,
+  seed: u32,
+) {
+  var game = Game(Book(number), :commission)
+  for move in careless_moves(Book(number), seed, :commission) {
+    if game.shop.turn == 24 { expect play_out(game).purse() >= game.purse() }
+    _ = game.play(move)
+  }
+}
+
+test "in a commission that can't be finished, she still waits for her best page's seal" {
+  page = "moon moon moon bell"
+  var game =
+    commission_of(["bell", "eye", "eye", page] + List.filled(11, "eye"), mold: page, stock: 1)
+  wait_until(edit game, 20)
+  play_all(edit game, [:print(1), :wait])
+  expect profit(game.shop, game.desk()[2]) == 5 and next_move(game) == :wait
+  expect game.play(:wait) and next_move(game) == :print(4)
+}
+
+test "she doesn't carve for one page and then give it up, in the commission where she once did" {
+  var game = Game(Book(6), :commission)
+  for move in careless_moves(Book(6), 1292358149, :commission) {
+    if game.shop.turn < 11 { _ = game.play(move) }
+  }
+
+  wait_until(edit game, 22)
+  expect play_out(game).purse() >= purse_after_printing(game, 2)
+}
+
+test "while a commission can be finished, she goes on to print the page that she carves for" (
+  number: BookNumber,
+  seed: u32,
+) {
+  var game = Game(Book(number), :commission)
+  for move in careless_moves(Book(number), seed, :commission) {
+    if game.can_be_finished() and next_move(game) is :carve(page) {
+      var carved = copy game
+      expect carved.play(:carve(page)) and next_move(carved) == :print(page)
     }
 
     _ = game.play(move)

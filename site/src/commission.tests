@@ -2,7 +2,8 @@
 import test_tabs { BrowserTab, css, open_tab }
 import ./game { Move }
 import ./playing {
-  amount, old_moves, old_save, open_commission, pour, press_page, stock_up, text_of, wait_turns,
+  amount, follow_advice, old_moves, old_save, open_commission, pour, press_page, stock_up, text_of,
+  wait_turns,
 }
 
 with test_tabs
@@ -100,4 +101,41 @@ test "a commission of nothing but waiting has three empty lines" {
   tab = open_commission(List.filled(24, Move.wait))
   expect tab.texts(css(".verdict dt"))[1..4] == ["Sealed (0)", "On time with wood (0)", "Late (0)"]
   expect text_of(tab, ".verdict dd") == "150 | 0 | 0 | 0 | 0 | 0 | 0 | 150"
+}
+
+test "on turn 24 she pours for a seal that repays the mold" {
+  tab = open_commission()
+  stock_up(tab)
+  pour(tab, 1)
+  wait_turns(tab, 2)
+  pour(tab, 2)
+  wait_turns(tab, 14)
+  press_page(tab, 3)
+  expect text_of(tab, "#turn, #purse") == "Turn 24 of 24 | 38"
+  expect terms_of(tab, 4) == "Due now · Seal needs 1 bronze | Carve 1 for −4 then +33"
+
+  tab.click("Ask her advice")
+  expect text_of(tab, "#advice").starts_with("I'd pour") and text_of(tab, "#mold-3 .best") == "+7"
+  pour(tab, 3)
+  expect text_of(tab, "#advice") == "I'd print page 4."
+  expect terms_of(tab, 4) == "Due now · Seal ready | Print +60"
+  press_page(tab, 4)
+  expect text_of(tab, ".verdict .total dd") == "78"
+}
+
+test "the score to beat is what following her through the same commission brings" {
+  set_time_limit(120s)
+  tab = open_commission()
+  tab.click("Ask her advice")
+  while tab.count(css(".verdict")) == 0 { follow_advice(tab) }
+  expect text_of(tab, "#purse") == "438"
+  expect text_of(tab, "#comparison").ends_with("closed on 438. You matched her exactly.")
+}
+
+test "the chart closes where the purse does" {
+  tab = open_commission(old_moves())
+
+  // Her 438 coins are at the top, where y is 8, and 0 is at 118. So 392 is at 19.
+  expect (tab.attribute(css("polyline.yours"), "points") else "").ends_with(" 342,19")
+  expect (tab.attribute(css("polyline.hers"), "points") else "").ends_with(",8")
 }

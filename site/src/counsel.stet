@@ -4,6 +4,7 @@ import ./forecast { Forecast }
 import ./game { Game }
 import ./session
 import ./symbols
+import ./terms { Kind }
 import ./wording
 
 pub var is_asked = false
@@ -38,15 +39,23 @@ fn advice(game: Game) -> Text {
   match advisor.next_move(game) {
     :cast(index) => {
       mold = symbols.describe(game.offer()[index].symbols)
-      basis = if game.can_be_finished() { ", counting carving saved" } else { "" }
-      "I'd pour {mold}. My tags show the profit I expect{basis}."
+      "I'd pour {mold}. My tags show the profit I expect{basis(game.shop.kind, game.can_be_finished())}."
     }
+    :carve(number) if game.printing_turns_left() > game.pages_left() =>
+      "It would gain nothing by waiting for type, so I'd carve for page {number}."
     :carve(number) if game.can_be_finished() =>
       "There's no turn to spare, so I'd carve for page {number}."
     :carve(number) => "It would pay for its wood, so I'd carve for page {number}."
     :print(number) => "I'd print page {number}."
     :wait => "I'd spend nothing more, and wait a turn."
   }
+}
+
+table basis(kind: Kind, can_be_finished: Bool) -> Str {
+  :ordinary   | true  => ", counting carving saved"
+  :ordinary   | false => ""
+  :commission | true  => ", counting carving saved, seals and lateness"
+  :commission | false => ", counting seals and lateness"
 }
 
 view Portrait() {

@@ -1,6 +1,8 @@
 import test_tabs { css, open_tab }
 import ./book { Book, BookNumber, Page }
-import ./helpers { book_of, careless_moves, page_of, play_all, spell, wait_until }
+import ./helpers {
+  book_of, careless_moves, page_of, play_all, purse_after_printing, spell, wait_until,
+}
 import ./journal { Journal }
 import ./playing { drawn, follow_advice, load, pour, press_page, stock_up, text_of, wait_turns }
 import ./symbols { Symbol }
@@ -112,15 +114,24 @@ fn binds_if_hurried(take game: Game) -> Bool {
   game.pages_left() == 0
 }
 
+fn binds_after_waiting(take game: Game) -> Bool { game.play(:wait) and binds_if_hurried(game) }
+
 test "the reason that she gives is true, however the game has been played" (
   number: BookNumber,
   seed: u32,
 ) {
-  var game = Game(Book(number))
-  for move in careless_moves(Book(number), seed) {
+  kind = each(Kind.ordinary, Kind.commission)
+  var game = Game(Book(number), kind)
+  for move in careless_moves(Book(number), seed, kind) {
     if advisor.next_move(game) is :carve(page) {
       var after = copy game
-      if binds_if_hurried(game) {
+      if kind == :commission and binds_after_waiting(game) {
+        expect advice(game)
+          == "It would gain nothing by waiting for type, so I'd carve for page {page}."
+        while after.play(:wait) and not after.is_over() {
+          expect purse_after_printing(after, page) <= purse_after_printing(game, page)
+        }
+      } else if binds_if_hurried(game) {
         expect advice(game) == "There's no turn to spare, so I'd carve for page {page}."
         expect after.play(:wait) and not binds_if_hurried(after)
       } else {
@@ -141,6 +152,14 @@ test "she says that her tags count carving only while the book can be finished" 
     == "I'd pour 1 Moon. My tags show the profit I expect, counting carving saved."
   wait_until(edit game, 11)
   expect advice(game) == "I'd pour 1 Moon. My tags show the profit I expect."
+}
+
+test "in a commission, she says that her tags count seals and lateness too" {
+  var game = Game(book_of("moon", List.filled(15, "moon"), mold: "moon"), :commission)
+  wait_until(edit game, 10)
+  expect advice(game).ends_with("I expect, counting carving saved, seals and lateness.")
+  wait_until(edit game, 11)
+  expect advice(game).ends_with("I expect, counting seals and lateness.")
 }
 
 test "of two pages that are ready, she prints the one that uses no wood" with test_tabs {

@@ -30,6 +30,12 @@ pub fn wait_until(edit game: Game, turn: Int) {
   while game.shop.turn < turn { expect game.play(:wait) }
 }
 
+pub fn purse_after_printing(take game: Game, number: Int) -> Int {
+  _ = game.play(:carve(number))
+  expect game.play(:print(number))
+  game.purse()
+}
+
 // The moves that a careless player tries in a whole game, including those that are refused. Games
 // end both ways: with the book bound, and out of time.
 pub fn careless_moves(book: Book, seed: u32, kind: Kind = :ordinary) -> List<Move> {

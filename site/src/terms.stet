@@ -13,9 +13,9 @@ pub const turns_allowed = 3
 
 // How a page was printed, and what the patron pays for each of its symbols in bronze. Wood is never
 // paid for.
-pub table Grade | rate: Int | kind: Kind | label: Str {
-  ordinary      | 3 | :ordinary | "Pages printed"
-  sealed        | 5 | :commission | "Sealed"
-  with_wood     | 3 | :commission | "On time with wood"
-  late          | 1 | :commission | "Late"
+pub table Grade | rate: Int | kind: Kind  | label: Str {
+  ordinary      | 3         | :ordinary   | "Pages printed"
+  sealed        | 5         | :commission | "Sealed"
+  with_wood     | 3         | :commission | "On time with wood"
+  late          | 1         | :commission | "Late"
 }
