@@ -1,5 +1,8 @@
 import test_tabs { BrowserTab, css, open_tab }
-import ./playing { pour, press_page, stock_up, text_of, wait_turns }
+import ./journal { Journal }
+import ./playing {
+  load, old_moves, open_commission, pour, press_page, stock_up, text_of, wait_turns,
+}
 
 with test_tabs
 
@@ -36,6 +39,37 @@ test "the words about saved carving fit a desktop and a phone" {
   expect_shown_whole(tab, "#earned", panel: ".purchases header")
 }
 
+test "a commission's words fit a desktop and a phone" {
+  set_time_limit(120s)
+  (width, height) = each((1280, 800), (360, 740))
+  tab = open_commission()
+  tab.resize(width, height)
+  tab.click("Ask her advice")
+  expect_shown_whole(tab, "#book", panel: ".masthead")
+  expect_shown_whole(tab, "#prompt", panel: ".prompt")
+  expect_shown_whole(tab, "#advice", panel: ".counsel")
+  for (opener, words, closer) in [
+    ("How to play", "#rates", "Back to work"),
+    ("New book", "#about-commission", "Cancel"),
+  ] {
+    tab.click(opener)
+    tab.focus(closer)  // On a phone the rules scroll, and this goes to their end.
+    expect_shown_whole(tab, words, panel: "dialog")
+    expect not tab.overflows_horizontally(css("dialog"))
+    tab.click(closer)
+  }
+
+  wait_turns(tab, 6)
+  expect text_of(tab, "#due-2") == "Due turn 10 · Seal needs 11 bronze"
+  expect_shown_whole(tab, "#due-2", panel: "#page-2")
+  load(tab, Journal { book: 1377, kind: :commission, moves: old_moves() })
+  expect_shown_whole(tab, "#shelf-1 .seal", panel: "#shelf-1")
+  expect_shown_whole(tab, "#shelf-2 span", panel: "#shelf-2")
+  expect_shown_whole(tab, ".verdict dl", panel: ".verdict")
+  load(tab, Journal { book: 1377, moves: old_moves() })
+  expect_shown_whole(tab, ".verdict .row :last-child", panel: ".verdict")
+}
+
 test "holding Enter makes one move" {
   tab = open_tab("/")
   tab.focus(css("#mold-1"))
@@ -52,5 +86,12 @@ test "clicking at random breaks nothing, early or late" {
   tab = open_tab("/")
   stock_up(tab)
   wait_turns(tab, each(0, 16, 18))
+  tab.run_random_steps(60)
+}
+
+test "clicking at random breaks nothing in a commission" {
+  set_time_limit(120s)
+  tab = open_commission(old_moves()[..17])
+  tab.click("Ask her advice")
   tab.run_random_steps(60)
 }
