@@ -46,6 +46,15 @@ spec fn takings_from(prints: [Print], owned: [Piece], grade: Grade) -> Int {
   prints.sum(print => if print.grade == grade { pay_of(print, owned) } else { 0 })
 }
 
+// The statement's lines leave out no page's pay, and count none twice.
+pub proof fn the_grades_add_up(prints: [Print], owned: [Piece]) {
+  claim prints.sum(print => pay_of(print, owned))
+    == takings_from(prints, owned, :ordinary)
+      + takings_from(prints, owned, :sealed)
+      + takings_from(prints, owned, :with_wood)
+      + takings_from(prints, owned, :late)
+}
+
 pub fn bonus(shop: Shop) -> Int {
   if shop.prints.size == book.page_count { binding_bonus } else { 0 }
 }

@@ -151,7 +151,7 @@ pub fn next_move(game: Game) -> Move {
 pub proof fn a_last_mold_is_repaid(game: Game, index: Int, poured: Shop) {
   require game.shop.turn == 24, next_move(game) == :cast(index)
   require game.offer().get(index) is some(mold) and poured.has_added_mold(game.shop, mold)
-  require poured.turn == 24, poured.prints == game.shop.prints
+  require poured.turn == 24, poured.prints == game.shop.prints, poured.kind == game.shop.kind
 
   spec price = 5 * game.offer()[index].symbols.size
   claim any page in game.desk() {

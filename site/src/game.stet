@@ -4,7 +4,7 @@
 import json { Json }
 import ./accounts
 import ./book { Book, Mold, Page, last_turn, page_count }
-import ./shop { Shop }
+import ./shop { Print, Shop }
 import ./symbols { Symbol }
 import ./terms { Kind }
 
@@ -33,6 +33,21 @@ pub type Game { book: Book, pub readonly shop: Shop }
   claim every later, print in @shop.prints {
     every earlier in 0..later { @shop.prints[earlier].page.number != print.page.number }
   }
+  claim every print in @shop.prints { is_graded_fairly(@shop, print) }
+
+// A page is sealed exactly when it's printed all in bronze by its due turn, and late exactly when
+// it's printed after. An ordinary game's pages are neither.
+spec fn is_graded_fairly(shop: Shop, print: Print) -> Bool {
+  if shop.kind == :ordinary { return print.grade == :ordinary }
+  due = shop.due_turn(print.page) else return false
+  is_all_bronze = every id in print.pieces {
+    id < shop.pieces.size and shop.pieces[id].material == :bronze
+  }
+
+  print.grade != :ordinary
+    and (print.grade == :sealed) == (print.turn <= due and is_all_bronze)
+    and (print.grade == :late) == (print.turn > due)
+}
 
 pub fn Game.new(take book: Book, kind: Kind = :ordinary) -> Game {
   require book.is_numbered(), book.pages.size <= page_count
@@ -105,6 +120,15 @@ pub fn Game.seen_pages(self) -> List<Page> {
 
 // The pages that are waiting to be printed.
 pub fn Game.desk(self) -> List<Page> {
+  // In a commission, every page is due between turns 10 and 24. In an ordinary game, none is due.
+  claim every page in result {
+    if @shop.kind == :commission {
+      @shop.due_turn(page) is some(due) and 10 <= due <= 24
+    } else {
+      @shop.due_turn(page) is none
+    }
+  }
+
   claim every page: Page {
     result.has(page)
       == (@shop.turn >= 7

@@ -155,6 +155,8 @@ pub fn Shop.can_print(self, page: Page) -> Bool {
 
 // How many of a page's places free bronze can't fill.
 pub fn Shop.bronze_gaps(self, page: Page) -> Size {
+  claim (result == 0) == every at in 0..page.symbols.size { @is_bronze_at(page, at) }
+
   var gaps: Size = 0
   for at in 0..page.symbols.size {
     if not @is_bronze_at(page, at) { gaps += 1 }
