@@ -43,10 +43,19 @@ Wood still pays nothing, and the other prices and rules are the same. Each page 
 - Pages take bronze before wood, and the oldest free bronze first.
 - The sample is three extra pages, written with the same frequencies as the rest. They aren't printed.
 - The advisor adds half a sighting to each of the twelve symbols. Her appraisals are rough, and she can be beaten.
-- She doesn't plan ahead, and needn't. So she can lose money, above all when she takes over a poorly stocked shop. Even from the start, she closes below 150 in 41 of the 9,999 books.
+- She doesn't plan ahead, and needn't. So she can lose money, above all when she takes over a poorly stocked shop. Even from the start, she closes below 150 in 41 of the 9,999 ordinary books.
 - Until turn 24 she works to finish the book if she can, whatever the wood costs, and picks the page that loses least to wood, counting lost pay as well as carving. While the book can be finished, her tags count the carving that a mold would save. Once it can't, they count only its pay, and she prints what pays best.
 - Following her through turn 24 never closes below just waiting, and on a tie she prints. So she passes over even a mold with a good tag, if the last page would still lose money.
-- A save must never silently turn into a different game. It's a book's number and a list of moves, so a change to a price, a rule of play or the way that books are made has to keep the old rules for it, or tell the player. A test in journal.tests pins one saved game, and has to stay.
+- A save must never silently turn into a different game. It's a kind of game, a book's number and a list of moves, so a change to a price, a rule of play or the way that books are made has to keep the old rules for it, or tell the player. Tests in journal.tests pin one saved game of each kind, and have to stay. A save that names no kind is ordinary, and an ordinary game is still saved that way.
+
+In a commission:
+
+- A page that a print brings has its first turn on the desk on the turn after that print.
+- Only printed pages are marked "Late" on the shelf, or counted in the statement. The rest are "Not printed".
+- A tag counts what its mold adds to the one page on the desk that it helps most, printed on that page's best turn. For pages to come, she hopes for seals, and counts 5 a symbol. Saved carving counts as it does in an ordinary game.
+- While the book can be finished, she picks the page whose pay would gain least by waiting, rather than the one that loses least to wood. She spends a spare turn only if type that's coming back would make that page bring more, and never in the hope of a mold. So she may carve with turns to spare, and says why.
+- Once it can't be finished, she prints what pays best, unless that page's seal is on its way.
+- She averages 400 over books 1 to 200.
 
 ## The rules that it keeps
 
@@ -69,12 +78,20 @@ The proofs cover calls that don't panic or overflow. They stop at the rules' ans
 - Three pages arrive on turn 7, and then one for each that's printed. The desk holds those that have arrived and aren't printed.
 - Until the game is over, you can pour one mold a turn if you can pay for it, carve for any page on the desk that's short, and always wait. A refused move changes nothing. The game is over when every page is printed, or turn 24 has ended.
 
+**Due turns and seals** (game.stet and marks.stet)
+
+- In a commission, a page is due three turns after its first on the desk, or on turn 24 if that's sooner. **That turn never moves,** and no move changes the kind of game.
+- **A page is sealed exactly when it's printed all in bronze by its due turn,** and late exactly when it's printed after.
+- In an ordinary game, no page is due, sealed or late.
+- No countdown to a seal runs past its page's due turn. That the bronze really comes, and the count of what a seal needs, are only tested.
+
 **Money** (accounts.stet and game.stet)
 
 - **Pouring never puts you in debt,** and costs 5 coins a piece.
-- **Wood always costs, and never earns.** Carving takes 4 coins a piece. Printing pays 3 for each symbol in bronze and nothing for the rest, though the bonus of 20 comes with the fifteenth page whatever printed it. Waiting is free.
-- Carving costs, and printing pays, just what was promised for that move, including any bonus.
-- **The shelf's purchases account for the purse,** which is 150, plus their profits and any bonus, less the wood. Each turn's bronze is listed once, and each piece is credited with just the pages that it printed. A purchase has earned its metal exactly when its pay covers its price.
+- **Wood always costs, and never earns.** Carving takes 4 coins a piece. Printing pays for each symbol in bronze (5 on a sealed page, 1 on a late one and otherwise 3) and nothing for the rest, though the bonus of 20 comes with the fifteenth page whatever printed it. Waiting is free.
+- In both kinds of game, carving costs, and printing pays, just what was promised for that move, including any bonus.
+- **The shelf's purchases account for the purse,** which is 150, plus their profits and any bonus, less the wood. Each turn's bronze is listed once, and each piece is credited with just the pages that it printed, at the rate that each paid. A purchase has earned its metal exactly when its pay covers its price.
+- The counts and coins for sealed, late and other pages are those of the pages that were printed, and the coins add up to all that the pages paid. Which of those lines the statement shows is only tested.
 
 **The advisor** (game.stet, forecast.stet and advisor.stet)
 
@@ -88,12 +105,12 @@ A book is also proved to have 3 sample pages, 15 numbered pages and 24 offers, a
 
 ### Only tested
 
-- **The advisor:** her appraisals and play, that her shares add up to one, the total that she quotes for unseen symbols, that her advice can always be followed, and that changing unseen pages or later offers changes none of it. The last two are tried on every turn of generated games. Her tags for a book's last page, and her play in an unfinished book's last three turns, are compared with what the moves really bring. So are the page that she picks, her reason for carving, and her play from any point in turn 24, where she has to print a last page that breaks even.
+- **The advisor:** her appraisals and play, that her shares add up to one, the total that she quotes for unseen symbols, that her advice can always be followed, and that changing unseen pages or later offers changes none of it. The last two are tried on every turn of generated games. Her tags for a book's last page, and her play in an unfinished book's last three turns, are compared with what the moves really bring. So are the page that she picks, her reason for carving, and her play from any point in turn 24, where she has to print a last page that breaks even. All of that is tried in both kinds of game, except that in a commission the page that she picks is checked only in examples. There she also has to average at least 345 over books 1 to 200, and to print the page that she carves for while the book can be finished.
 - **The money:** that carving leaves a page's promised pay as it was, and the chart's history of the purse.
-- What's on a book's pages and molds, the countdowns on tied-up type, saving, Undo, and that Tab lights up what a pointer does.
-- **Everything that's drawn.** The page tests read figures and drawings back from games of book 1377. They follow the advisor's count through a whole game, add up a full shelf, and compare each page's button with the purse. In 20 other books, what the last four turns promise is compared with what waiting brings.
+- What's on a book's pages and molds, the countdowns on tied-up type, the red dots, saving, Undo, and that Tab lights up what a pointer does.
+- **Everything that's drawn.** The page tests read figures and drawings back from games of book 1377. They follow the advisor's count through a whole game, add up a full shelf, and compare each page's button with the purse. In 20 other books, what the last four turns promise is compared with what waiting brings. In generated commissions, the words of each page's due line are compared with what waiting and printing bring.
 
-The shop is also compared with a plain model on generated moves, and so are whole games with their money.
+The shop is also compared with a plain model on generated moves, and so are whole games of both kinds, with their money, due turns and seals.
 
 ### Checked as it runs
 
@@ -103,7 +120,7 @@ A book's number has to be from 1 to 9999, whether it's typed or saved. A save is
 
 It's all in site/src.
 
-- **The rules** have no vars or views: symbols, book, shop, accounts, game, marks, forecast, advisor and journal.
+- **The rules** have no vars or views: symbols, book, terms, shop, accounts, game, marks, forecast, advisor and journal.
 - **The state** is in session, apart from what's lit up and which controls are open.
 - **The views** start at app, and most have a style sheet beside them.
 
