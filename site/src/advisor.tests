@@ -415,7 +415,7 @@ test "she doesn't carve for one page and then give it up, in the commission wher
   expect play_out(game).purse() >= purse_after_printing(game, 2)
 }
 
-test "while a commission can be finished, she goes on to print the page that she carves for" (
+test "while a commission can be finished, carving for her page doesn't turn her to another" (
   number: BookNumber,
   seed: u32,
 ) {
@@ -423,9 +423,24 @@ test "while a commission can be finished, she goes on to print the page that she
   for move in careless_moves(Book(number), seed, :commission) {
     if game.can_be_finished() and next_move(game) is :carve(page) {
       var carved = copy game
-      expect carved.play(:carve(page)) and next_move(carved) == :print(page)
+      expect carved.play(:carve(page))
+
+      // She may pour first, as in the next test.
+      pick = if best_mold(carved) is none { next_move(carved) } else { mind_seals(carved) }
+      expect pick == :print(page)
     }
 
     _ = game.play(move)
+  }
+}
+
+test "once a page's wood is paid for, a mold of its other symbols can be worth pouring" {
+  var game = Game(Book(18), :commission)
+  for move in careless_moves(Book(18), 14, :commission) {
+    if game.shop.turn < 17 { _ = game.play(move) }
+  }
+
+  for move in [Move.carve(9), Move.cast(0), Move.print(9)] {
+    expect next_move(game) == move and game.play(move)
   }
 }
