@@ -52,7 +52,7 @@ In a commission:
 
 - A page that a print brings has its first turn on the desk on the turn after that print.
 - Only printed pages are marked "Late" on the shelf, or counted in the statement. The rest are "Not printed".
-- A tag counts what its mold adds to the one page on the desk that it helps most, printed on that page's best turn. For pages to come, she hopes for seals, and counts 5 a symbol. Saved carving counts as it does in an ordinary game.
+- A tag counts what its mold adds to the one page on the desk that it helps most, printed on that page's best turn, or once the book can't be finished, what it adds to the best pay on the desk. For pages to come, she hopes for seals, and counts 5 a symbol. Saved carving counts as it does in an ordinary game.
 - While the book can be finished, she picks the page whose pay would gain least by waiting, rather than the one that loses least to wood. She spends a spare turn only if type that's coming back would make that page bring more, and never in the hope of a mold. So she may carve with turns to spare, and says why.
 - Once it can't be finished, she prints what pays best, unless that page's seal is on its way.
 - She averages 400 over books 1 to 200.

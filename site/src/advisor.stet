@@ -68,27 +68,20 @@ fn desk_demand(game: Game, symbol: Symbol, tied_up: Int) -> Int {
 }
 
 // What a mold adds to a commission's desk. A seal hangs on a whole page, so this can't go piece by
-// piece. The desk is one run, so she counts only the page that the mold helps most.
+// piece. The desk is one run, so she counts only the page that the mold helps most. In a book that
+// can't be finished she prints what pays best, so she counts only what it adds to the best pay.
 fn desk_gain(game: Game, mold: Mold) -> Int {
   var poured = copy game.shop
   poured.cast(mold)
-  (desk, turns) = (game.desk(), game.printing_turns_left())
-  worths = desk.map(page => worth(game, game.shop, page))
-  var best = 0
-  for at, page in desk {
-    var helped = copy worths
-    helped[at] = worth(game, poured, page)
-    best = max(best, sum_of_best(helped, turns) - sum_of_best(worths, turns))
-  }
-
-  best
+  desk = game.desk()
+  if not game.can_be_finished() { return best_pay(poured, desk) - best_pay(game.shop, desk) }
+  desk.map(page => best_profit(poured, page) - best_profit(game.shop, page)).max() else 0
 }
 
-// As in `piece_gain`, carving counts only while the book can be finished.
-fn worth(game: Game, shop: Shop, page: Page) -> Int {
-  best_in_time(shop, later => {
-    if game.can_be_finished() { profit(later, page) } else { accounts.page_pay(later, page) }
-  })
+fn best_profit(shop: Shop, page: Page) -> Int { best_in_time(shop, later => profit(later, page)) }
+
+fn best_pay(shop: Shop, pages: [Page]) -> Int {
+  pages.map(page => best_in_time(shop, later => accounts.page_pay(later, page))).max() else 0
 }
 
 // The most that something comes to, now or as the shop's type comes back.
@@ -102,8 +95,6 @@ fn best_in_time(shop: Shop, value: fn(Shop) -> Int) -> Int {
 
   best
 }
-
-fn sum_of_best(amounts: [Int], count: Int) -> Int { amounts.sorted().last_items(count).sum() }
 
 // The mold that she would pour, or none if she expects no gain from any that can be poured. On the
 // last turn, a mold's gain is no use if it only makes a losing page lose less.

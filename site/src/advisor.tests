@@ -444,3 +444,15 @@ test "once a page's wood is paid for, a mold of its other symbols can be worth p
     expect next_move(game) == move and game.play(move)
   }
 }
+
+test "in a commission that can't be finished, she buys no seal for a page that she'd pass over" {
+  var game = Game(Book(6788), :commission)
+  for move in careless_moves(Book(6788), 10, :commission) {
+    if game.shop.turn < 21 { _ = game.play(move) }
+  }
+
+  // A mold would raise page 14 from 27 to 50 on its due turn, but page 15 pays 60.
+  wait_until(edit game, 23)
+  expect game.desk().map(page => accounts.page_pay(game.shop, page)) == [6, 27, 60]
+  expect next_move(game) == :print(15)
+}
