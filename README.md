@@ -19,6 +19,20 @@ For six turns you only stock up, and pouring a mold ends the turn. After that, u
 
 Point at a mold, or Tab to it, to see where its pieces would go. A compartment of the type case lights up its symbol in the same way. Ask the advisor if you want her appraisal. Undo takes back this turn's pouring and carving. The game is saved in the browser, and a book's number always gives the same pages and molds, so a friend can try yours.
 
+### What's to come
+
+In both kinds of game, each compartment of the type case says how many of its symbol the advisor expects on the pages to come, as in "24 to come", whether or not you've asked her advice.
+
+    figure = her share × pages to come × average length of a page
+
+- Her **share** is the symbol's sightings plus a half, out of all the sightings plus six.
+- The **pages to come** are those that haven't reached the desk, but no more than the turns left after this one. So there are 15 while you stock up, and none on turn 24.
+- The **average length** is that of the pages that she has counted, including the sample.
+
+Only the answer is rounded, to the nearest whole number, and a half goes up. On turn 1 of book 1377 she has seen 7 Rains among 25 symbols on 3 pages, so Rain has 7.5/31 × 15 × 25/3, or 30 to come.
+
+It never says "0 to come". Once no page is to come, it says "none to come". Until then, a figure that rounds to 0 says "almost none to come", because she leaves some chance for every symbol, and a flat "none" would rule one out.
+
 ### A commission
 
 That's an ordinary game, which is what a first visit opens. "New book" also offers a commission, and so does an ordinary game's ending. A number gives the same pages and molds in both kinds, and the kind is saved with the game.
@@ -41,6 +55,7 @@ Wood still pays nothing, and the other prices and rules are the same. Each page 
 - A book that's all wood keeps its bonus.
 - A purchase has earned its metal if its pieces were paid at least what they cost. The carving that they saved isn't counted, so that the shelf adds up to the purse. The advisor's tags count it while the book can be finished, so a mold tagged +4 can show −4 on the shelf, and she and the shelf each say which they mean.
 - Pages take bronze before wood, and the oldest free bronze first.
+- The closing chart has a labeled gridline at every 150 coins, from 0 up to the highest purse on it, whether that's yours or hers.
 - The sample is three extra pages, written with the same frequencies as the rest. They aren't printed.
 - The advisor adds half a sighting to each of the twelve symbols. Her appraisals are rough, and she can be beaten.
 - She doesn't plan ahead, and needn't. So she can lose money, above all when she takes over a poorly stocked shop. Even from the start, she closes below 150 in 41 of the 9,999 ordinary books.
