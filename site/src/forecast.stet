@@ -56,6 +56,23 @@ pub fn Forecast.unseen_share(self) -> F64 { @unseen().sum(symbol => @share(symbo
 // Every symbol, starting with the commonest.
 pub fn Forecast.ranking(self) -> List<Symbol> { Symbol.all.sorted_by(symbol => -@weight(symbol)) }
 
+// How many of a symbol she expects on so many pages of the average length, to the nearest whole
+// number. It's worked out in whole numbers, since an F64 can fall just short of an exact half.
+fn Forecast.expected(self, symbol: Symbol, pages: Int) -> Int {
+  require @page_count > 0, pages >= 0
+
+  numerator = @weight(symbol) * pages * @text.size
+  denominator = @total_weight() * @page_count
+  (2 * numerator + denominator) / (2 * denominator)
+}
+
+// What she expects, in words. She rules out no symbol while there's a page that could hold it.
+pub fn Forecast.outlook(self, symbol: Symbol, pages: Int) -> Text {
+  if pages == 0 { return "none to come" }
+  count = @expected(symbol, pages)
+  if count == 0 { "almost none to come" } else { "{count} to come" }
+}
+
 // The chance that so many pages of the usual length have at least `copies` of a symbol among them.
 pub fn Forecast.chance_of_needing(self, symbol: Symbol, copies: Int, pages: Int) -> F64 {
   claim before chance_of_at_least(wanted, _, chance) {

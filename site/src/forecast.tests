@@ -53,3 +53,19 @@ test "every symbol might be needed, and one that's seen more often is likelier t
     }
   }
 }
+
+test "what's to come is rounded only at the end, and a half goes up" {
+  // Moon's share is 0.35, Bell's 0.15 and Eye's 0.05, and the average page has two symbols.
+  forecast = Forecast([page_of("moon moon"), page_of("bell moon")])
+  expect [1, 2, 5, 15].map(pages => forecast.expected(:moon, pages)) == [1, 1, 4, 11]
+  expect [1, 2, 5, 15].map(pages => forecast.expected(:bell, pages)) == [0, 1, 2, 5]
+  expect [4, 5, 14, 15].map(pages => forecast.expected(:eye, pages)) == [0, 1, 1, 2]
+}
+
+test "she says that none are to come only when no page is" {
+  forecast = Forecast([page_of("moon moon"), page_of("bell moon")])
+  expect forecast.outlook(:eye, pages: 5) == "1 to come"
+  expect forecast.outlook(:eye, pages: 4) == "almost none to come"
+  expect forecast.outlook(:bell, pages: 1) == "almost none to come"
+  expect Symbol.all.all(symbol => forecast.outlook(symbol, pages: 0) == "none to come")
+}

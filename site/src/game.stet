@@ -118,6 +118,12 @@ pub fn Game.seen_pages(self) -> List<Page> {
   @book.sample + @arrived_pages()
 }
 
+// The pages that could still reach the desk. A print brings one, on the turn after it.
+pub fn Game.pages_to_come(self) -> Int {
+  turns_after_this = max(last_turn - @shop.turn, 0)
+  min(@book.pages.size - @arrived_pages().size, turns_after_this)
+}
+
 // The pages that are waiting to be printed.
 pub fn Game.desk(self) -> List<Page> {
   // In a commission, every page is due between turns 10 and 24. In an ordinary game, none is due.

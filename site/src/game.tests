@@ -16,6 +16,35 @@ test "pages arrive on turn 7, three at first and then one for each that's printe
   expect game.desk().map(page => page.number) == [1, 3, 4] and game.seen_pages().size == 5
 }
 
+// The new pages that show on the desk if one is printed on every turn that allows it.
+fn arrivals_if_hurried(take game: Game) -> Int {
+  var arrivals = 0
+  while not game.is_over() {
+    before = game.desk()
+    if before.first() is some(page) {
+      _ = game.play(:carve(page.number))
+      expect game.play(:print(page.number))
+    } else {
+      expect game.play(:wait)
+    }
+
+    if not game.is_over() { arrivals += game.desk().count(page => not before.has(page)) }
+  }
+
+  arrivals
+}
+
+test "the pages to come are just those that the fastest printer would see arrive" (
+  number: BookNumber,
+  seed: u32,
+) {
+  kind = each(Kind.ordinary, Kind.commission)
+  var game = Game(Book(number), kind)
+  for move in careless_moves(Book(number), seed, kind) {
+    if game.play(move) { expect game.pages_to_come() == arrivals_if_hurried(game) }
+  }
+}
+
 test "a commission's page is due three turns after it arrives, and by turn 24" {
   var game = Game(book_of("moon", List.filled(6, "moon"), mold: "moon moon moon"), :commission)
   wait_until(edit game, 8)
