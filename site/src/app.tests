@@ -70,6 +70,23 @@ test "a commission's words fit a desktop and a phone" {
   expect_shown_whole(tab, ".verdict .row :last-child", panel: ".verdict")
 }
 
+test "what's to come fits its compartment on a desktop and a phone" {
+  set_time_limit(120s)
+  (width, height) = each((1280, 800), (390, 800), (360, 740))
+  tab = open_tab("/")
+  tab.resize(width, height)
+  expect_shown_whole(tab, ".type-case header p", panel: ".type-case")
+
+  // These are the longest words, on turns 21 and 22.
+  for (moves, name, words) in [(28, "crane", "almost none to come"), (29, "gate", "none to come")] {
+    load(tab, Journal { book: 1377, moves: old_moves()[..moves] })
+    expect text_of(tab, "#case-{name} .demand :last-child") == words
+    for part in [":first-child", ":last-child"] {
+      expect_shown_whole(tab, "#case-{name} .demand {part}", panel: "#case-{name}")
+    }
+  }
+}
+
 test "holding Enter makes one move" {
   tab = open_tab("/")
   tab.focus(css("#mold-1"))

@@ -4,7 +4,9 @@ import ./helpers {
   book_of, careless_moves, page_of, play_all, purse_after_printing, spell, wait_until,
 }
 import ./journal { Journal }
-import ./playing { drawn, follow_advice, load, pour, press_page, stock_up, text_of, wait_turns }
+import ./playing {
+  amount, drawn, follow_advice, load, pour, press_page, stock_up, text_of, wait_turns,
+}
 import ./symbols { Symbol }
 
 test "she names the last symbol to be seen, and says when there are none" {
@@ -17,15 +19,18 @@ test "she names the last symbol to be seen, and says when there are none" {
 test "her estimate starts from the sample, and follows the pages that arrive" with test_tabs {
   tab = open_tab("/")
 
-  // There are 25 sightings and twelve halves, so Gate gets 4.5 in 31, and Knot 0.5 in 31.
-  expect text_of(tab, "#case-gate .demand, #case-knot .demand") == "seen 4× 14.5% | not seen 1.6%"
+  // There are 25 sightings and twelve halves, so Gate gets 4.5 in 31, and Knot 0.5 in 31, of the
+  // 125 symbols that she expects.
+  expect text_of(tab, "#case-gate .demand, #case-knot .demand")
+    == "seen 4× 18 to come | not seen 2 to come"
   expect tab.attribute(css("#case-gate .bar rect"), "width") == "60.0"  // Rain has 7.5.
   expect text_of(tab, "#reading")
     == "I've counted 25 symbols on 3 pages. I leave 6.5% for the 4 kinds that haven't appeared."
 
   // The first three pages bring 26 more, of which 7 are Gates and one is a Knot.
   stock_up(tab)
-  expect text_of(tab, "#case-gate .demand, #case-knot .demand") == "seen 11× 20.2% | seen 1× 2.6%"
+  expect text_of(tab, "#case-gate .demand, #case-knot .demand")
+    == "seen 11× 21 to come | seen 1× 3 to come"
 }
 
 test "all through a game, she has counted just what has been drawn on the desk" with test_tabs {
@@ -41,11 +46,15 @@ test "all through a game, she has counted just what has been drawn on the desk" 
 
     expect text_of(tab, "#reading")
       .starts_with("I've counted {shown.size} symbols on {titles.size} pages.")
+    turn = amount(text_of(tab, "#turn").words().list()[1])
+    pages = min(3 + 15 - titles.size, 24 - turn)
     for symbol in Symbol.all {
       count = shown.count(other => other == symbol)
       sightings = if count == 0 { "not seen" } else { "seen {count}×" }
-      share = wording.percent((F64(count) + 0.5) / F64(shown.size + 6))
-      expect text_of(tab, "#case-{symbol.name} .demand") == "{sightings} {share}"
+      share = (F64(count) + 0.5) / F64(shown.size + 6)
+      figure = (share * F64(pages) * F64(shown.size) / F64(titles.size) + 1e-9).round().to_fixed(0)
+      words = if pages == 0 { "none" } else if figure == "0" { "almost none" } else { figure }
+      expect text_of(tab, "#case-{symbol.name} .demand") == "{sightings} {words} to come"
     }
 
     follow_advice(tab)

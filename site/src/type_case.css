@@ -42,7 +42,16 @@ h3 small { margin-left: auto; color: var(--faded); font-size: 0.8rem; font-weigh
   text-align: center;
 }
 
-.demand { display: flex; justify-content: space-between; margin: 0; font-size: 0.8rem; line-height: 1; }
+.demand {
+  display: flex;
+  flex-wrap: wrap;
+  justify-content: space-between;
+  gap: 0.1rem 0.25rem;
+  margin: 0;
+  font-size: 0.8rem;
+  line-height: 1;
+}
+
 .demand :first-child { color: var(--faded); }
 .demand :last-child { color: var(--gain); }
 .bar { width: 100%; height: 4px; border-radius: 2px; background: #fff1; fill: var(--gain); }
@@ -55,6 +64,7 @@ h3 small { margin-left: auto; color: var(--faded); font-size: 0.8rem; font-weigh
   ul { grid-template-columns: repeat(3, minmax(0, 1fr)); }
   h3, h3 small { font-size: 0.75rem; }
   .pieces { min-height: 24px; }
+  .demand { flex-direction: column; }
 }
 
 @keyframes drop {

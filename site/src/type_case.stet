@@ -5,7 +5,6 @@ import ./glyphs { Block, Sign }
 import ./pointing
 import ./session
 import ./symbols { Symbol }
-import ./wording
 
 pub view TypeCase() {
   // The order comes from the sample alone, so that compartments stay put during a game.
@@ -15,7 +14,8 @@ pub view TypeCase() {
     <header>
       <h2>"The type case"</h2>
       <p>
-        "Each repeat on a page needs its own free piece. The bars are the advisor's estimate of demand."
+        "Each repeat on a page needs its own free piece. The bars are the advisor's estimate of demand. "
+        "“To come” is her estimate too, and leaves out the desk's pages."
       </p>
     </header>
     <ul>
@@ -76,7 +76,7 @@ view Demand(symbol: Symbol) {
     <span>
       if @sightings == 0 { "not seen " } else { "seen {@sightings}× " }
     </span>
-    <span>{wording.percent(@share)}</span>
+    <span>{counsel.estimate.outlook(symbol, session.game.pages_to_come())}</span>
   </p>
   <svg class="bar" viewBox="0 0 100 1" preserveAspectRatio="none" aria-hidden="true">
     <rect width={(100.0 * @share / @greatest).to_fixed(1)} height="1"/>
