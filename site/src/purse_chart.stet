@@ -6,6 +6,7 @@ const left = 30
 const turn_width = 13
 const top = 8
 const height = 110
+const coins_between_gridlines = 150
 
 // The coins at the bottom and the top of the plot.
 type Scale { low: Int, high: Int }
@@ -32,7 +33,7 @@ pub view PurseChart(yours: List<Int>, hers: List<Int>) {
       <span class="hers">"┅ Advisor"</span>
     </figcaption>
     <svg viewBox="0 0 350 136" role="img" aria-label="Your purse and the advisor's after each turn">
-      for coins in [0, starting_purse, 2 * starting_purse] if coins <= @scale.high {
+      for coins in 0..=@scale.high by coins_between_gridlines {
         <path d="M{left} {@scale.y(coins)} H{x(last_turn)}"/>
         <text x={left - 5} y={@scale.y(coins) + 4}>"{coins}"</text>
       }

@@ -1,5 +1,6 @@
-import test_tabs { css, open_tab }
-import ./playing { follow_advice, play_short_game, text_of, wait_turns }
+import test_tabs { BrowserTab, css, open_tab }
+import ./journal { Journal }
+import ./playing { follow_advice, load, old_moves, play_short_game, text_of, wait_turns }
 
 test "the statement adds up" with test_tabs {
   tab = open_tab("/")
@@ -21,6 +22,31 @@ test "the chart and the verdict compare the player with the advisor" with test_t
   yours = tab.attribute(css("polyline.yours"), "points") else ""
   expect yours.starts_with("30,63 43,67 ") and yours.ends_with(" 342,77")
   expect (tab.attribute(css("polyline.hers"), "points") else "").ends_with(",8")
+}
+
+// Each gridline's label and height, as in "150 at 63". The last four labels are the turns'.
+fn gridlines(tab: BrowserTab) -> List<Text> {
+  labels = tab.texts(css("figure text"))
+  expect labels[tab.count(css("figure path"))..] == ["6", "12", "18", "24"]
+  List.filled_by(labels.size - 4, at => {
+    path = tab.attribute(css("figure path:nth-of-type({at + 1})"), "d") else panic("no gridline")
+    "{labels[at]} at {path.words().list()[1]}"
+  })
+}
+
+test "the chart has a gridline at every 150 coins, up to the highest purse" with test_tabs {
+  tab = open_tab("/")
+  load(tab, Journal { book: 137, kind: :commission })
+  wait_turns(tab, 24)
+  expect text_of(tab, "#comparison").contains("the advisor closed on 620.")
+  expect gridlines(tab) == ["0 at 118", "150 at 91", "300 at 64", "450 at 38", "600 at 11"]
+
+  load(tab, Journal { book: 1377, moves: old_moves() })
+  expect gridlines(tab) == ["0 at 118", "150 at 63", "300 at 9"]
+
+  // Here her highest purse is exactly 300.
+  load(tab, Journal { book: 131, moves: List.filled(24, :wait) })
+  expect gridlines(tab) == ["0 at 118", "150 at 63", "300 at 8"]
 }
 
 test "doing all that the advisor says binds the book, and matches her" with test_tabs {
