@@ -70,6 +70,23 @@ test "a commission's words fit a desktop and a phone" {
   expect_shown_whole(tab, ".verdict .row :last-child", panel: ".verdict")
 }
 
+test "on a phone, the due lines of neighboring pages stand apart" {
+  set_time_limit(120s)
+  tab = open_commission()
+  tab.resize(each(390, 360), 800)
+  stock_up(tab)
+  wait_turns(tab, 3)
+  for page in 1..=3 {
+    expect text_of(tab, "#due-{page}").starts_with("Due now")
+    expect_shown_whole(tab, "#due-{page}", panel: "#page-{page}")
+  }
+
+  lines = [1, 2, 3].map(page => tab.bounding_box(css("#due-{page}")))
+  for at in 1..3 {
+    expect lines[at].x - (lines[at - 1].x + lines[at - 1].width) >= 12.0
+  }
+}
+
 test "what's to come fits its compartment on a desktop and a phone" {
   set_time_limit(120s)
   (width, height) = each((1280, 800), (390, 800), (360, 740))

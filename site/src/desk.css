@@ -21,6 +21,7 @@ li button small { color: var(--faded); }
 
 @container (width < 35rem) {
   li p span { display: block; margin: 0; font-size: 0.8rem; }
+  li .due { margin-inline: 0.3rem; }
   li button { align-content: center; min-height: 2.6rem; font-size: 0.9rem; line-height: 1.15; }
 }
 
