@@ -9,6 +9,10 @@ It's a web page of HTML and SVG, written in Stet. Stet's pages are experimental,
     stet prove          # proves the claims
     stet release        # writes the site to site/dist
 
+## A question for the owner
+
+Should a figure that rounds to 0 say a flat "none to come" while pages are still to come? You asked for those words, but the brief has the advisor leave some chance for symbols that haven't appeared. So for now it says "almost none to come". The words and their claims are in `Forecast.outlook`.
+
 ## How to play
 
 For six turns you only stock up, and pouring a mold ends the turn. After that, up to three pages wait on the desk, and on each turn you can:
@@ -110,9 +114,11 @@ The proofs cover calls that don't panic or overflow. They stop at the rules' ans
 
 **The advisor** (game.stet, forecast.stet and advisor.stet)
 
-- **She appraises from a count of exactly the pages that you've seen:** the sample, the printed pages and the desk. She never plays ahead to choose a move, and the whole text is withheld until the game is over. What she makes of the count is only tested, as is that the screen shows the same count.
+- **She appraises from a count of exactly the pages that you've seen:** the sample, the printed pages and the desk. She never plays ahead to choose a move, and the whole text is withheld until the game is over. What her tags make of the count is only tested, as is that the screen shows the same count.
 - **She leaves some chance for every symbol,** seen or not. Its share is its sightings plus a half, out of all the sightings plus six, to within rounding.
 - **A symbol that she has seen more often gets a larger share,** and equal sightings get equal shares. That's proved for up to a million sightings, and a game has at most 216.
+- The pages to come are those that haven't reached the desk, but no more than the turns left after this one. **None is counted that couldn't arrive by turn 24.**
+- For any number of pages, her figure is the sum under "What's to come", exactly, with a half rounded up. She says "none to come" exactly when that number is 0. That the type case gives her the right count and number of pages is only tested.
 - On turn 24, or once the book can't be finished, she never advises a carving that costs more than its page promises to pay.
 - On turn 24, she advises a mold only if a page on the desk would then promise enough to pay for it, and for any wood that the page still needed. That her moves together close no lower than waiting is only tested.
 
@@ -123,13 +129,13 @@ A book is also proved to have 3 sample pages, 15 numbered pages and 24 offers, a
 - **The advisor:** her appraisals and play, that her shares add up to one, the total that she quotes for unseen symbols, that her advice can always be followed, and that changing unseen pages or later offers changes none of it. The last two are tried on every turn of generated games. Her tags for a book's last page, and her play in an unfinished book's last three turns, are compared with what the moves really bring. So are the page that she picks, her reason for carving, and her play from any point in turn 24, where she has to print a last page that breaks even. All of that is tried in both kinds of game, except that in a commission the page that she picks is checked only in examples. There she also has to average at least 345 over books 1 to 200, and while the book can be finished, carving for her page mustn't turn her to another.
 - **The money:** that carving leaves a page's promised pay as it was, and the chart's history of the purse.
 - What's on a book's pages and molds, the countdowns on tied-up type, the red dots, saving, Undo, and that Tab lights up what a pointer does.
-- **Everything that's drawn.** The page tests read figures and drawings back from games of book 1377. They follow the advisor's count through a whole game, add up a full shelf, and compare each page's button with the purse. In 20 other books, what the last four turns promise is compared with what waiting brings. In generated commissions, the words of each page's due line are compared with what waiting and printing bring.
+- **Everything that's drawn.** The page tests read figures and drawings back from games of book 1377. They follow the advisor's count and what's to come through a whole game, add up a full shelf, and compare each page's button with the purse. They read the chart's gridlines in three books, and measure the type case and the due lines on a phone. In 20 other books, what the last four turns promise is compared with what waiting brings. In generated commissions, the words of each page's due line are compared with what waiting and printing bring.
 
-The shop is also compared with a plain model on generated moves, and so are whole games of both kinds, with their money, due turns and seals.
+The shop is also compared with a plain model on generated moves, and so are whole games of both kinds, with their money, due turns and seals. After each move of generated games, the pages to come are compared with those that arrive if a page is printed on every turn.
 
 ### Checked as it runs
 
-A book's number has to be from 1 to 9999, whether it's typed or saved. A save is replayed through the rules, which skip any move that isn't allowed. A click changes the save only if that's the game on the screen, so in a tab that has missed another's moves, it only catches up. `Game.new` requires at most 15 pages, numbered in order, which only a book that's written by hand could fail.
+A book's number has to be from 1 to 9999, whether it's typed or saved. A save is replayed through the rules, which skip any move that isn't allowed. A click changes the save only if that's the game on the screen, so in a tab that has missed another's moves, it only catches up. `Game.new` requires at most 15 pages, numbered in order, which only a book that's written by hand could fail. The same goes for the sum of what's to come, which requires that she has counted a page.
 
 ## The code
 

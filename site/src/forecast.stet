@@ -61,6 +61,12 @@ pub fn Forecast.ranking(self) -> List<Symbol> { Symbol.all.sorted_by(symbol => -
 fn Forecast.expected(self, symbol: Symbol, pages: Int) -> Int {
   require @page_count > 0, pages >= 0
 
+  // Her share, times the pages, times their average length, is `above / below`. That's at most a
+  // half under the result, and less than a half over it.
+  spec above = (2 * @text.count_of(symbol) + 1) * pages * @text.size
+  spec below = (2 * @text.size + 12) * @page_count
+  claim (2 * result - 1) * below <= 2 * above < (2 * result + 1) * below
+
   numerator = @weight(symbol) * pages * @text.size
   denominator = @total_weight() * @page_count
   (2 * numerator + denominator) / (2 * denominator)
@@ -68,6 +74,12 @@ fn Forecast.expected(self, symbol: Symbol, pages: Int) -> Int {
 
 // What she expects, in words. She rules out no symbol while there's a page that could hold it.
 pub fn Forecast.outlook(self, symbol: Symbol, pages: Int) -> Text {
+  claim (result == "none to come") == (pages == 0)
+  claim if pages > 0 {
+    count = @expected(symbol, pages)
+    result == if count > 0 { "{count} to come" } else { "almost none to come" }
+  }
+
   if pages == 0 { return "none to come" }
   count = @expected(symbol, pages)
   if count == 0 { "almost none to come" } else { "{count} to come" }

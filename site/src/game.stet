@@ -120,6 +120,14 @@ pub fn Game.seen_pages(self) -> List<Page> {
 
 // The pages that could still reach the desk. A print brings one, on the turn after it.
 pub fn Game.pages_to_come(self) -> Int {
+  // They're those that haven't reached the desk, but no more than the turns left after this one.
+  spec unread = @book.sample.size + @book.pages.size - @seen_pages().size
+  claim result == if @shop.turn >= 24 { 0 } else { min(unread, 24 - @shop.turn) }
+
+  // None is counted that couldn't arrive by turn 24, with a print on every turn from 7 to 23.
+  spec most_prints = @shop.prints.size + max(24 - max(@shop.turn, 7), 0)
+  claim result <= unread and @book.pages.size - unread + result <= 3 + most_prints
+
   turns_after_this = max(last_turn - @shop.turn, 0)
   min(@book.pages.size - @arrived_pages().size, turns_after_this)
 }
