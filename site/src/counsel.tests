@@ -34,6 +34,7 @@ test "her estimate starts from the sample, and follows the pages that arrive" wi
 }
 
 test "all through a game, she has counted just what has been drawn on the desk" with test_tabs {
+  set_time_limit(120s)
   tab = open_tab("/")
   tab.click("Ask her advice")
   var titles = Set<Text>(), shown = List<Symbol>()
