@@ -64,7 +64,7 @@ Wood still pays nothing, and the other prices and rules are the same. Each page 
 - The advisor adds half a sighting to each of the twelve symbols. Her appraisals are rough, and she can be beaten.
 - She doesn't plan ahead, and needn't. So she can lose money, above all when she takes over a poorly stocked shop. Even from the start, she closes below 150 in 41 of the 9,999 ordinary books.
 - Until turn 24 she works to finish the book if she can, whatever the wood costs, and picks the page that loses least to wood, counting lost pay as well as carving. While the book can be finished, her tags count the carving that a mold would save. Once it can't, they count only its pay, and she prints what pays best.
-- Following her through turn 24 never closes below just waiting, and on a tie she prints. So she passes over even a mold with a good tag, if the last page would still lose money.
+- On turn 24, following her never leaves you poorer than just waiting, and on a tie she prints. So she passes over even a mold with a good tag, if the last page would still lose money.
 - A save must never silently turn into a different game. It's a kind of game, a book's number and a list of moves, so a change to a price, a rule of play or the way that books are made has to keep the old rules for it, or tell the player. Tests in journal.tests pin one saved game of each kind, and have to stay. A save that names no kind is ordinary, and an ordinary game is still saved that way.
 
 In a commission:
@@ -80,14 +80,14 @@ In a commission:
 
 ### Proved
 
-The proofs cover calls that don't panic or overflow. They stop at the rules' answers, so none says what's drawn, or which move a button makes.
+The proofs are about the rules, and assume that the code doesn't panic or overflow. What the screen shows, which move a button makes, Undo, and rebuilding the game from its save are only tested.
 
 **Type** (shop.stet, game.stet and marks.stet)
 
 - **A page prints exactly when every symbol has its own free piece, counting repeats.** Each printed symbol has a piece that bears it, and no piece stands in two places. A page takes bronze before wood, and the oldest first.
 - **Tied-up type always returns on schedule.** A piece is away for the two turns after it prints, and free at the start of the third. No move loses a piece, rewrites a print or skips a turn.
 - Pouring adds exactly the chosen mold's pieces, and carving exactly those that the chosen page is short of. No other move adds any.
-- No countdown on a waiting page runs past turn 24. That such a place counts as missing instead, and that the type case and the press agree, is only tested.
+- A page on the desk never counts down to type that's back only after turn 24. That the page counts that type as missing, and that the type case and the press agree, is only tested.
 
 **Turns** (game.stet)
 
@@ -102,25 +102,25 @@ The proofs cover calls that don't panic or overflow. They stop at the rules' ans
 - In a commission, a page is due three turns after its first on the desk, or on turn 24 if that's sooner. **That turn never moves,** and no move changes the kind of game.
 - **A page is sealed exactly when it's printed all in bronze by its due turn,** and late exactly when it's printed after.
 - In an ordinary game, no page is due, sealed or late.
-- No countdown to a seal runs past its page's due turn. That the bronze really comes, and the count of what a seal needs, are only tested.
+- A countdown to a seal never runs past the due turn that it's given. That it's given the page's own due turn, that the bronze really comes, and the count of what a seal needs are only tested.
 
 **Money** (accounts.stet and game.stet)
 
 - **Pouring never puts you in debt,** and costs 5 coins a piece.
-- **Wood always costs, and never earns.** Carving takes 4 coins a piece. Printing pays for each symbol in bronze (5 on a sealed page, 1 on a late one and otherwise 3) and nothing for the rest, though the bonus of 20 comes with the fifteenth page whatever printed it. Waiting is free.
-- In both kinds of game, carving costs, and printing pays, just what was promised for that move, including any bonus.
+- **Wood always costs, and never earns.** Carving takes 4 coins a piece. A symbol in bronze pays 5 on a sealed page, 1 on a late one and otherwise 3, and one in wood pays nothing. The fifteenth page brings the bonus of 20, even if it's all wood. Waiting is free.
+- Carving charges for just the pieces that a page is short of, and a page that's ready pays just what it quotes, including any bonus. The pay that a page quotes before it's carved for, as in "then +18", is only tested.
 - **The shelf's purchases account for the purse,** which is 150, plus their profits and any bonus, less the wood. Each turn's bronze is listed once, and each piece is credited with just the pages that it printed, at the rate that each paid. A purchase has earned its metal exactly when its pay covers its price.
 - The counts and coins for sealed, late and other pages are those of the pages that were printed, and the coins add up to all that the pages paid. Which of those lines the statement shows is only tested.
 
 **The advisor** (game.stet, forecast.stet and advisor.stet)
 
-- **She appraises from a count of exactly the pages that you've seen:** the sample, the printed pages and the desk. She never plays ahead to choose a move, and the whole text is withheld until the game is over. What her tags make of the count is only tested, as is that the screen shows the same count.
+- **She appraises from a count of exactly the pages that you've seen:** the sample, the printed pages and the desk. She never tries out moves to see the pages that they'd bring, and the rest of the book is hidden until the game is over. The figures on her tags are only tested.
 - **She leaves some chance for every symbol,** seen or not. Its share is its sightings plus a half, out of all the sightings plus six, to within rounding.
 - **A symbol that she has seen more often gets a larger share,** and equal sightings get equal shares. That's proved for up to a million sightings, and a game has at most 216.
 - The pages to come are those that haven't reached the desk, but no more than the turns left after this one. **None is counted that couldn't arrive by turn 24.**
-- For any number of pages, her figure is the sum under "What's to come", exactly, with a half rounded up. She says "none to come" exactly when that number is 0. That the type case gives her the right count and number of pages is only tested.
-- On turn 24, or once the book can't be finished, she never advises a carving that costs more than its page promises to pay.
-- On turn 24, she advises a mold only if a page on the desk would then promise enough to pay for it, and for any wood that the page still needed. That her moves together close no lower than waiting is only tested.
+- Her figure for a symbol is exactly the sum under "What's to come", with a half rounded up. She says "none to come" exactly when no page is to come, and otherwise "almost none to come" for a figure of 0. That the type case puts the right sightings and pages into the sum is only tested.
+- On turn 24, or once the book can't be finished, she never advises a carving that costs more than the pay that its page quotes. The count of pages left, which tells her whether the book can be finished, is only tested.
+- On turn 24, she advises a mold only if some page on the desk would then quote enough pay to cover the mold and any wood that the page still needs. That following her on that turn never leaves you poorer than waiting is only tested.
 
 A book is also proved to have 3 sample pages, 15 numbered pages and 24 offers, and "another book" is never the one that's open. That last proof relies on Stet's experimental model of a page's state.
 
