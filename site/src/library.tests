@@ -103,3 +103,27 @@ test "an old save is an ordinary game, which can be tried as a commission and th
   stock_up(tab)
   expect text_of(tab, "#book, #page-3 :is(p, button)") == "Book 1377 | Page 3 Ready | Print +24"
 }
+
+test "Enter gives up a game only on Start, but starts a book if there's no game to lose" {
+  tab = open_tab("/")
+  stock_up(tab)
+  tab.focus("New book")
+  for _ in 1..=5 { tab.press("enter") }
+  expect text_of(tab, "#book, #turn, #purse") == "Book 1377 | Turn 7 of 24 | 55"
+  tab.reload()
+  expect text_of(tab, "#book, #turn, #purse") == "Book 1377 | Turn 7 of 24 | 55"
+
+  tab.click("New book")
+  tab.type(css("dialog [inputmode]"), "137")
+  tab.press("enter")
+  expect text_of(tab, "#book, #turn, #purse") == "Book 1377 | Turn 7 of 24 | 55"
+  for _ in 1..=3 { tab.press("tab") }
+  expect tab.is_focused("Start")
+  tab.press("enter")
+  expect text_of(tab, "#book, #turn") == "Book 137 | Turn 1 of 24"
+
+  tab.click("New book")
+  tab.type(css("dialog [inputmode]"), "34")
+  tab.press("enter")
+  expect text_of(tab, "#book, #turn") == "Book 34 | Turn 1 of 24"
+}
