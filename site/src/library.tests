@@ -1,6 +1,8 @@
 import test_tabs { css, open_tab }
 import ./game { Move }
-import ./playing { old_save, open_commission, pour, stock_up, text_of, wait_turns }
+import ./journal { Journal }
+import ./playing { load, old_save, open_commission, pour, stock_up, text_of, wait_turns }
+import ./terms { Kind }
 
 with test_tabs
 
@@ -126,4 +128,31 @@ test "Enter gives up a game only on Start, but starts a book if there's no game 
   tab.type(css("dialog [inputmode]"), "34")
   tab.press("enter")
   expect text_of(tab, "#book, #turn") == "Book 34 | Turn 1 of 24"
+}
+
+table Key | pressed: Str {
+  enter   | "enter"
+  space   | "space"
+  forward | "tab"
+  back    | "shift+tab"
+  down    | "down"
+  digit   | "7"
+  erase   | "backspace"
+  escape  | "escape"
+}
+
+test "whatever keys are pressed in the dialog, only pressing Start gives up a game" (
+  keys: [Key; 12],
+  kind: Kind,
+) {
+  tab = open_tab("/")
+  load(tab, Journal { book: 1377, kind, moves: [:cast(0)] })
+  save = tab.stored(:local, "enough-type-game")
+  for key in keys {
+    if tab.count(css("dialog")) == 0 { tab.press_in("New book", "enter") }
+    presses_start = tab.is_focused("Start") and key is :enter | :space
+    tab.press(key.pressed)
+    expect (tab.stored(:local, "enough-type-game") != save) == presses_start
+    if presses_start { return }
+  }
 }
