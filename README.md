@@ -23,6 +23,8 @@ For six turns you only stock up, and pouring a mold ends the turn. After that, u
 
 Point at a mold, or Tab to it, to see where its pieces would go. A compartment of the type case lights up its symbol in the same way. Ask the advisor if you want her appraisal. Undo takes back this turn's pouring and carving. The game is saved in the browser, and a book's number always gives the same pages and molds, so a friend can try yours.
 
+While "New book" warns that it gives up a game, only pressing "Start" itself does so. With no game to lose, Enter in the number starts the book too.
+
 ### What's to come
 
 In both kinds of game, each compartment of the type case says how many of its symbol the advisor expects on the pages to come, as in "24 to come", whether or not you've asked her advice.
@@ -128,6 +130,7 @@ A book is also proved to have 3 sample pages, 15 numbered pages and 24 offers, a
 
 - **The advisor:** her appraisals and play, that her shares add up to one, the total that she quotes for unseen symbols, that her advice can always be followed, and that changing unseen pages or later offers changes none of it. The last two are tried on every turn of generated games. Her tags for a book's last page, and her play in an unfinished book's last three turns, are compared with what the moves really bring. So are the page that she picks, her reason for carving, and her play from any point in turn 24, where she has to print a last page that breaks even. All of that is tried in both kinds of game, except that in a commission the page that she picks is checked only in examples. There she also has to average at least 345 over books 1 to 200, and while the book can be finished, carving for her page mustn't turn her to another.
 - **The money:** that carving leaves a page's promised pay as it was, and the chart's history of the purse.
+- **That no stray key gives up a game,** which is tried with generated keys in the "New book" dialog.
 - What's on a book's pages and molds, the countdowns on tied-up type, the red dots, saving, Undo, and that Tab lights up what a pointer does.
 - **Everything that's drawn.** The page tests read figures and drawings back from games of book 1377. They follow the advisor's count and what's to come through a whole game, add up a full shelf, and compare each page's button with the purse. They read the chart's gridlines in three books, and measure the type case and the due lines on a phone. In 20 other books, what the last four turns promise is compared with what waiting brings. In generated commissions, the words of each page's due line are compared with what waiting and printing bring.
 

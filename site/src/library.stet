@@ -7,13 +7,14 @@ import ./terms { Kind }
 pub view Library(on.close) {
   var number: BookNumber? = session.another_book()
   var kind = session.kind
+  live gives_up_game = session.game.shop.turn > 1 and not session.game.is_over()
 
   fn start() {
     if session.start(@number else return, @kind) { on.close() }
   }
 
   <dialog.Dialog aria-label="Start a new book" on.close={on.close()}>
-    <form on.submit={start()}>
+    <form on.submit={if not @gives_up_game { start() }}>
       <h2>"Start a new book"</h2>
       <p>"A number always gives the same pages and molds, so a friend can play your book too."</p>
       <label>
@@ -39,12 +40,20 @@ pub view Library(on.close) {
           </div>
         }
       </fieldset>
-      if session.game.shop.turn > 1 and not session.game.is_over() {
+      if @gives_up_game {
         <p class="loss">"This gives up your game of book {session.book_number}."</p>
       }
       <footer>
         <button type="button" on.click={on.close()}>"Cancel"</button>
-        <button class="primary" disabled={@number is none}>"Start"</button>
+        // Enter in any field clicks a submit button, so Start isn't one if a game is at stake.
+        <button
+          type={if @gives_up_game { "button" } else { "submit" }}
+          class="primary"
+          disabled={@number is none}
+          on.click.prevent={start()}
+        >
+          "Start"
+        </button>
       </footer>
     </form>
   </dialog.Dialog>

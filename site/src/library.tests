@@ -1,3 +1,5 @@
+import json
+import random
 import test_tabs { css, open_tab }
 import ./game { Move }
 import ./journal { Journal }
@@ -130,29 +132,22 @@ test "Enter gives up a game only on Start, but starts a book if there's no game 
   expect text_of(tab, "#book, #turn") == "Book 34 | Turn 1 of 24"
 }
 
-table Key | pressed: Str {
-  enter   | "enter"
-  space   | "space"
-  forward | "tab"
-  back    | "shift+tab"
-  down    | "down"
-  digit   | "7"
-  erase   | "backspace"
-  escape  | "escape"
-}
+const keys: List<Text> = ["enter", "space", "tab", "shift+tab", "down", "7", "backspace", "escape"]
 
-test "whatever keys are pressed in the dialog, only pressing Start gives up a game" (
-  keys: [Key; 12],
-  kind: Kind,
-) {
-  tab = open_tab("/")
-  load(tab, Journal { book: 1377, kind, moves: [:cast(0)] })
-  save = tab.stored(:local, "enough-type-game")
-  for key in keys {
-    if tab.count(css("dialog")) == 0 { tab.press_in("New book", "enter") }
-    presses_start = tab.is_focused("Start") and key is :enter | :space
-    tab.press(key.pressed)
-    expect (tab.stored(:local, "enough-type-game") != save) == presses_start
-    if presses_start { return }
+test "whatever keys are pressed in the dialog, only pressing Start gives up a game" {
+  set_time_limit(120s)
+  (kind, seed) = (each(Kind.ordinary, Kind.commission), each(1..=3))
+  (tab, game) = (open_tab("/"), Journal { book: 1377, kind, moves: [:cast(0)] })
+  var rng = random.new(seed)
+  for _ in 1..=80 {
+    if tab.count(css("dialog")) == 0 {
+      load(tab, game)
+      tab.press_in("New book", "enter")
+    }
+
+    key = keys[rng.below(keys.size)]
+    presses_start = tab.is_focused("Start") and key is "enter" | "space"
+    tab.press(key)
+    expect (tab.stored(:local, "enough-type-game") != json.encode(game)) == presses_start
   }
 }
