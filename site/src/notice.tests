@@ -1,6 +1,9 @@
 // What the player is told about a damaged save.
+import json
 import test_tabs { BrowserTab, css, open_blank_tab, open_tab, role }
-import ./playing { pour, text_of }
+import ./journal { Journal }
+import ./playing { load, old_moves, pour, text_of }
+import ./terms { Kind }
 
 with test_tabs
 
@@ -41,4 +44,57 @@ test "moves that were left out are told of until the next move" {
   expect_lasting(tab, "Book 1377 | Turn 3 of 24 | 125", [left_out])
   pour(tab, 3)
   expect_lasting(tab, "Book 1377 | Turn 4 of 24 | 105", [])
+}
+
+type Damage = intact | cut_short | misspelled | refused_move
+
+fn damaged(sound: Journal, damage: Damage, place: u8) -> Text {
+  text = json.encode(sound)
+  at = place % text.size
+  match damage {
+    :intact => text
+    :cut_short => text[..at]
+    :misspelled => "{text[..at]}x{text[at + 1..]}"
+    :refused_move => {
+      var journal = copy sound
+      journal.moves.insert(place % (sound.moves.size + 1), :print(16))
+      json.encode(journal)
+    }
+  }
+}
+
+type Step = wait | undo | book_1377 | book_5
+
+// Returns false if the game has no such step just now.
+fn take_step(tab: BrowserTab, step: Step) -> Bool {
+  button = match step {
+    :wait => "Wait a turn"
+    :undo => "Undo"
+    :book_1377 | :book_5 => "New book"
+  }
+
+  if not tab.is_visible(button) or tab.is_disabled(button) { return false }
+  tab.click(button)
+  if button == "New book" {
+    tab.type(css("dialog [inputmode]"), if step == :book_5 { "5" } else { "1377" })
+    tab.click("Start")
+  }
+
+  true
+}
+
+test "a notice shows exactly when the save is damaged, until the player's next step" (
+  kind: Kind,
+  length: u8,
+  damage: Damage,
+  place: u8,
+  step: Step,
+) {
+  sound = Journal { book: 1377, kind, moves: old_moves()[..length % 12] }
+  tab = open_save(damaged(sound, damage, place))
+  expect tab.count(role(:alert)) == Int(damage != :intact)
+  if not take_step(tab, step) { return }
+  expect tab.count(role(:alert)) == 0
+  tab.reload()
+  expect tab.count(role(:alert)) == 0
 }
