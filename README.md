@@ -25,6 +25,18 @@ Point at a mold, or Tab to it, to see where its pieces would go. A compartment o
 
 While "New book" warns that it gives up a game, only pressing "Start" itself does so. With no game to lose, Enter in the number starts the book too.
 
+### A damaged save
+
+The page opens what it can, and says so under the title, to a screen reader too.
+
+| The save | What opens | The notice |
+|-|-|-|
+| can't be read | turn 1 of book 1377 | "Your saved game couldn't be read, so this is a new one." |
+| has moves that aren't allowed | the game without them | "Some moves in your saved game weren't allowed, and were left out." |
+| has a name that the game doesn't know, as when "moves" is misspelled | the game without that part | "Part of your saved game couldn't be read, and was left out." |
+
+The notice outlasts a reload, and goes for good at your next move, Undo or new book. A sound save, or none, never brings one. A tab that already has a game keeps it if the save turns unreadable, and saves it again at your next move.
+
 ### What's to come
 
 In both kinds of game, each compartment of the type case says how many of its symbol the advisor expects on the pages to come, as in "24 to come", whether or not you've asked her advice.
@@ -131,6 +143,7 @@ A book is also proved to have 3 sample pages, 15 numbered pages and 24 offers, a
 - **The advisor:** her appraisals and play, that her shares add up to one, the total that she quotes for unseen symbols, that her advice can always be followed, and that changing unseen pages or later offers changes none of it. The last two are tried on every turn of generated games. Her tags for a book's last page, and her play in an unfinished book's last three turns, are compared with what the moves really bring. So are the page that she picks, her reason for carving, and her play from any point in turn 24, where she has to print a last page that breaks even. All of that is tried in both kinds of game, except that in a commission the page that she picks is checked only in examples. There she also has to average at least 345 over books 1 to 200, and while the book can be finished, carving for her page mustn't turn her to another.
 - **The money:** that carving leaves a page's promised pay as it was, and the chart's history of the purse.
 - **That no stray key gives up a game,** which is tried with generated keys in the "New book" dialog.
+- **That a notice shows exactly when a save is damaged,** which is tried on generated saves that are intact, cut short, misspelled or have a refused move. Damage that leaves another sound save, such as a changed digit, can't be noticed.
 - What's on a book's pages and molds, the countdowns on tied-up type, the red dots, saving, Undo, and that Tab lights up what a pointer does.
 - **Everything that's drawn.** The page tests read figures and drawings back from games of book 1377. They follow the advisor's count and what's to come through a whole game, add up a full shelf, and compare each page's button with the purse. They read the chart's gridlines in three books, and measure the type case and the due lines on a phone. In 20 other books, what the last four turns promise is compared with what waiting brings. In generated commissions, the words of each page's due line are compared with what waiting and printing bring.
 
@@ -138,7 +151,7 @@ The shop is also compared with a plain model on generated moves, and so are whol
 
 ### Checked as it runs
 
-A book's number has to be from 1 to 9999, whether it's typed or saved. A save is replayed through the rules, which skip any move that isn't allowed. A click changes the save only if that's the game on the screen, so in a tab that has missed another's moves, it only catches up. `Game.new` requires at most 15 pages, numbered in order, which only a book that's written by hand could fail. The same goes for the sum of what's to come, which requires that she has counted a page.
+A book's number has to be from 1 to 9999, whether it's typed or saved. A save is replayed through the rules, which skip any move that isn't allowed, with a notice. A click changes the save only if that's the game on the screen, so in a tab that has missed another's moves, it only catches up. `Game.new` requires at most 15 pages, numbered in order, which only a book that's written by hand could fail. The same goes for the sum of what's to come, which requires that she has counted a page.
 
 ## The code
 
@@ -148,4 +161,4 @@ It's all in site/src.
 - **The state** is in session, apart from what's lit up and which controls are open.
 - **The views** start at app, and most have a style sheet beside them.
 
-The page uses Stet's look, its dialogs and extra/data_table. It leaves out extra/undo, since Undo only drops the last move that was made. It also leaves out tooltips and toasts, since prices and results are always on the screen, and shortcuts, since a turn has only a few buttons, which Tab reaches.
+The page uses Stet's look, its dialogs and extra/data_table. It leaves out extra/undo, since Undo only drops the last move that was made. It also leaves out tooltips and toasts, since prices and results are always on the screen and a damaged save's notice has to stay, and shortcuts, since a turn has only a few buttons, which Tab reaches.

@@ -4,6 +4,7 @@ import ./desk { Desk }
 import ./foundry { Foundry }
 import ./guidance { Prompt }
 import ./masthead { Masthead }
+import ./notice { Notice }
 import ./pointing
 import ./press { Press }
 import ./session
@@ -15,6 +16,7 @@ view Page() {
   // A button is pressed again and again while Enter is held, which would use up turn after turn.
   <main class="workshop dark" on.keydown.enter={if event.repeat { event.prevent_default() }}>
     <Masthead/>
+    <Notice/>
     if session.game.is_over() { <Ending/> } else { <Workshop/> }
   </main>
 }

@@ -14,8 +14,8 @@ test "only this turn's moves can be taken back, and refused ones aren't kept" {
   }
 }
 
-test "any list of moves can be replayed" (journal: Journal) {
-  expect journal.replay().shop.turn <= 25
+test "any list of moves can be replayed" (book: BookNumber, kind: Kind, moves: List<Move>) {
+  expect Journal { book, kind, moves }.replay().shop.turn <= 25
 }
 
 test "Undo takes back a move even if the save ends with refused ones" {

@@ -1,8 +1,9 @@
 // What the player is told about a damaged save.
 import json
 import test_tabs { BrowserTab, css, open_blank_tab, open_tab, role }
+import ./game { Move }
 import ./journal { Journal }
-import ./playing { load, old_moves, pour, text_of }
+import ./playing { load, old_moves, pour, text_of, wait_turns }
 import ./terms { Kind }
 
 with test_tabs
@@ -46,9 +47,9 @@ test "moves that were left out are told of until the next move" {
   expect_lasting(tab, "Book 1377 | Turn 4 of 24 | 105", [])
 }
 
-type Damage = intact | cut_short | misspelled | refused_move
+type Harm = intact | cut_short | misspelled | refused_move
 
-fn damaged(sound: Journal, damage: Damage, place: u8) -> Text {
+fn damaged(sound: Journal, damage: Harm, place: u8) -> Text {
   text = json.encode(sound)
   at = place % text.size
   match damage {
@@ -86,7 +87,7 @@ fn take_step(tab: BrowserTab, step: Step) -> Bool {
 test "a notice shows exactly when the save is damaged, until the player's next step" (
   kind: Kind,
   length: u8,
-  damage: Damage,
+  damage: Harm,
   place: u8,
   step: Step,
 ) {
@@ -97,4 +98,64 @@ test "a notice shows exactly when the save is damaged, until the player's next s
   expect tab.count(role(:alert)) == 0
   tab.reload()
   expect tab.count(role(:alert)) == 0
+}
+
+test "a save with a name that the game doesn't know is told of" {
+  tab = open_save(`{"book":5,"movez":["wait"]}`)
+  partly = "Part of your saved game couldn't be read, and was left out."
+  expect_lasting(tab, "Book 5 | Turn 1 of 24 | 150", [partly])
+  pour(tab, 1)
+  expect_lasting(tab, "Book 5 | Turn 2 of 24 | 140", [])
+}
+
+test "starting the very book that stood in for an unreadable save ends the notice" {
+  tab = open_save("nonsense")
+  expect take_step(tab, :book_1377)
+  expect_lasting(tab, "Book 1377 | Turn 1 of 24 | 150", [])
+}
+
+test "a click that makes no move leaves the notice" {
+  moves = List.filled(6, Move.wait) + [Move.cast(0), Move.cast(1)]
+  tab = open_save(json.encode(Journal { book: 1377, moves }))
+  tab.press_in(css("#mold-3"), "enter")
+  expect_lasting(tab, "Book 1377 | Turn 7 of 24 | 140", [left_out])
+  tab.click("Undo")
+  expect_lasting(tab, "Book 1377 | Turn 7 of 24 | 150", [])
+}
+
+test "an ending has the notice too" {
+  tab = open_save(json.encode(Journal { book: 1377, moves: old_moves() + [Move.wait] }))
+  expect_lasting(tab, "Book 1377 | 304", [left_out])
+  tab.click("Try this one again")
+  expect_lasting(tab, "Book 1377 | Turn 1 of 24 | 150", [])
+}
+
+test "a click in a tab that slept through the damage only brings the notice" {
+  tab = open_tab("/")
+  tab.store(:local, "enough-type-game", "nonsense", is_heard: false)
+  pour(tab, 1)
+  expect_lasting(tab, "Book 1377 | Turn 1 of 24 | 150", [unreadable])
+}
+
+test "a tab that has a game keeps it when the save turns unreadable, and saves it again" {
+  tab = open_tab("/")
+  pour(tab, 1)
+  tab.store(:local, "enough-type-game", "nonsense", is_heard: each(true, false))
+  expect text_of(tab, "#turn") == "Turn 2 of 24" and not tab.is_visible(unreadable)
+  wait_turns(tab, 1)
+  expect_lasting(tab, "Book 1377 | Turn 3 of 24 | 140", [])
+}
+
+test "a move ends the notice in every tab" {
+  (first, second) = (open_save("nonsense"), open_tab("/"))
+  expect second.is_visible(unreadable)
+  pour(first, 1)
+  expect_lasting(second, "Book 1377 | Turn 2 of 24 | 140", [])
+}
+
+test "a step ends the notice even while the storage is full" {
+  tab = open_save("nonsense")
+  tab.set_storage_full(true)
+  expect take_step(tab, each(Step.wait, Step.book_1377, Step.book_5))
+  expect not tab.is_visible(unreadable)
 }
