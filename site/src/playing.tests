@@ -9,10 +9,13 @@
 //   Page 4    moon gate boat field moon gate rain moon gate knot rain rain
 import json
 import test_tabs { BrowserTab, css, open_tab }
-import ./game { Move }
+import ./advisor
+import ./book { Book, BookNumber }
+import ./game { Game, Move }
 import ./glyphs { strokes }
 import ./journal { Journal }
 import ./symbols { Symbol }
+import ./terms { Kind }
 
 // Shows a game as if another tab had just saved it.
 pub fn load(tab: BrowserTab, journal: Journal) {
@@ -73,6 +76,18 @@ pub fn follow_advice(tab: BrowserTab) {
 pub fn follow_advice_until(tab: BrowserTab, turn: Int) {
   tab.click("Ask her advice")
   while text_of(tab, "#turn") != "Turn {turn} of 24" { follow_advice(tab) }
+}
+
+// The game that following the advisor from the start would save.
+pub fn her_game(book: BookNumber, kind: Kind) -> Journal {
+  var game = Game(Book(book), kind), journal = Journal { book, kind }
+  while not game.is_over() {
+    move = advisor.next_move(game)
+    expect game.play(move)
+    journal.moves.push(move)
+  }
+
+  journal
 }
 
 // Reads symbols back from their strokes, as in "moon bell". The selector matches a row of siblings.

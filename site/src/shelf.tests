@@ -1,7 +1,11 @@
-import test_tabs { css, open_tab }
+import test_tabs { BrowserTab, css, open_tab }
 import ./book { Book }
 import ./helpers { spell }
-import ./playing { amount, drawn, play_short_game, pour, press_page, stock_up, text_of, wait_turns }
+import ./journal { Journal }
+import ./playing {
+  amount, drawn, her_game, load, old_moves, play_short_game, pour, press_page, stock_up, text_of,
+  wait_turns,
+}
 
 with test_tabs
 
@@ -29,8 +33,10 @@ test "each purchase shows its pieces' work and its profit" {
 test "choosing a purchase lights up what it printed, until it's chosen again" {
   tab = open_tab("/")
   play_short_game(tab)
+  expect text_of(tab, "#story") == "Choose a purchase to light up what it printed."
   tab.click(css("#purchase-5"))
-  expect text_of(tab, "#story") == "Turn 5: 1 Gate, 2 Moon, 1 Boat. It cost 20 and earned 15."
+  expect text_of(tab, "#story")
+    == "Turn 5: 1 Gate, 2 Moon, 1 Boat. It cost 20 and earned 15, on pages 1 and 2."
   expect [1, 2, 3].map(page => tab.count(css("#shelf-{page} .lit"))) == [3, 2, 0]
   tab.click(css("#purchase-5"))
   expect tab.count(css(".lit")) == 0
@@ -40,6 +46,7 @@ test "a game of nothing but waiting ends with a bare shelf" {
   tab = open_tab("/")
   wait_turns(tab, 24)
   expect tab.count(css(".gap")) == 15 and text_of(tab, "#earned") == "You poured no bronze."
+  expect not tab.has_text(css("main"), "Choose a purchase")
 }
 
 test "a bound book is all on the shelf, whose purchases add up to the purse" {
@@ -63,4 +70,51 @@ test "a bound book is all on the shelf, whose purchases add up to the purse" {
   expect pay == 3 * tab.count(css(".shelf .crisp")) and bonus == 20
   expect closing == opening + profits.sum() + wood + bonus
     and closing == amount(text_of(tab, "#purse"))
+}
+
+fn line_for(tab: BrowserTab, turn: Int) -> Text {
+  tab.click(css("#purchase-{turn}"))
+  text_of(tab, "#story")
+}
+
+fn lit_pages(tab: BrowserTab) -> List<Int> {
+  List.filled_by(15, at => at + 1).filter(page => tab.count(css("#shelf-{page} .lit")) > 0)
+}
+
+test "a purchase's line names the pages that it printed, if there are any" {
+  tab = open_tab("/")
+  stock_up(tab)
+  wait_turns(tab, 18)
+  expect line_for(tab, 1) == "Turn 1: 2 Gate. It cost 10 and earned 0."
+
+  load(tab, Journal { book: 1377, moves: old_moves() })
+  expect line_for(tab, 3) == "Turn 3: 3 Rain. It cost 15 and earned 9, on pages 4 and 8."
+  expect line_for(tab, 24) == "Turn 24: 2 Gate. It cost 10 and earned 6, on page 14."
+
+  load(tab, her_game(1377, :commission))
+  expect line_for(tab, 18)
+    == "Turn 18: 2 Peak, 1 Boat, 1 Bell. It cost 20 and earned 9, on pages 10, 12 and 14."
+  expect text_of(tab, "#purse") == "438" and lit_pages(tab) == [10, 12, 14]
+}
+
+// Scrolling stops at whole pixels, so a fraction of one may be hidden.
+fn is_on_screen(tab: BrowserTab, selector: Str, height: Int) -> Bool {
+  box = tab.bounding_box(css(selector))
+  box.y > -1.0 and box.y + box.height < F64(height + 1)
+}
+
+// Scrolls the page until an element's top edge is at this height, or as near as it will go.
+fn scroll_until(tab: BrowserTab, selector: Str, top: F64) {
+  tab.hover(css(selector))
+  tab.scroll_by(css(selector), 0.0, tab.bounding_box(css(selector)).y - top)
+}
+
+test "on a phone, a purchase that's tapped at the foot of the screen shows its line" {
+  set_time_limit(120s)
+  tab = open_tab("/")
+  tab.resize(390, 664)
+  load(tab, her_game(1377, :commission))
+  scroll_until(tab, "#purchase-18", top: 664.0 - tab.bounding_box(css("#purchase-18")).height)
+  tab.tap(css("#purchase-18"))
+  expect is_on_screen(tab, "#purchase-18", 664) and is_on_screen(tab, "#story", 664)
 }
