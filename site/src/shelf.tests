@@ -1,11 +1,13 @@
 import test_tabs { BrowserTab, css, open_tab }
-import ./book { Book }
-import ./helpers { spell }
+import ./book { Book, BookNumber }
+import ./helpers { careless_moves, spell }
 import ./journal { Journal }
 import ./playing {
   amount, drawn, her_game, load, old_moves, play_short_game, pour, press_page, stock_up, text_of,
   wait_turns,
 }
+
+import ./terms { Kind }
 
 with test_tabs
 
@@ -117,4 +119,36 @@ test "on a phone, a purchase that's tapped at the foot of the screen shows its l
   scroll_until(tab, "#purchase-18", top: 664.0 - tab.bounding_box(css("#purchase-18")).height)
   tab.tap(css("#purchase-18"))
   expect is_on_screen(tab, "#purchase-18", 664) and is_on_screen(tab, "#story", 664)
+}
+
+test "any purchase that's chosen is on the screen with its line, wherever it was" {
+  set_time_limit(120s)
+  (width, height) = each((390, 664), (320, 480), (664, 390), (1280, 800))
+  at_foot = each(true, false)
+  tab = open_tab("/")
+  tab.resize(width, height)
+  journal = her_game(1377, :commission)
+  load(tab, journal)
+  for purchase in accounts.purchases(journal.replay().shop) {
+    button = "#purchase-{purchase.turn}"
+    room = F64(height) - tab.bounding_box(css(button)).height
+    scroll_until(tab, button, top: if at_foot { room } else { 0.0 })
+    if at_foot { tab.tap(css(button)) } else { tab.press_in(css(button), "enter") }
+    expect text_of(tab, "#story").starts_with("Turn {purchase.turn}: ")
+    expect is_on_screen(tab, button, height) and is_on_screen(tab, "#story", height)
+    line = tab.bounding_box(css("#story"))
+    expect not tab.bounding_boxes(css(".trees button")).any(box => box.overlaps(line))
+  }
+}
+
+test "any purchase's line names just the pages that light up, lowest first" {
+  (number, kind): (BookNumber, Kind) = (each(1..=5), each(Kind.ordinary, Kind.commission))
+  journal = Journal { book: number, kind, moves: careless_moves(Book(number), u32(number), kind) }
+  tab = open_tab("/")
+  load(tab, journal)
+  for purchase in accounts.purchases(journal.replay().shop) {
+    named = line_for(tab, purchase.turn).cut_text(", on page").1 else ""
+    words = named.replace(",", "").replace(".", "")
+    expect words.words().list().filter_map(word => word.to_int()) == lit_pages(tab)
+  }
 }
