@@ -25,6 +25,8 @@ Point at a mold, or Tab to it, to see where its pieces would go. A compartment o
 
 While "New book" warns that it gives up a game, only pressing "Start" itself does so. With no game to lose, Enter in the number starts the book too.
 
+At the end, choose a purchase to light up what it printed. A line opens under its row, with its cost, its earnings and those pages, lowest first, and the page scrolls as far as it takes to show both the purchase and the line.
+
 ### A damaged save
 
 The page opens what it can, and says so under the title, to a screen reader too.
@@ -124,6 +126,7 @@ The proofs are about the rules, and assume that the code doesn't panic or overfl
 - **Wood always costs, and never earns.** Carving takes 4 coins a piece. A symbol in bronze pays 5 on a sealed page, 1 on a late one and otherwise 3, and one in wood pays nothing. The fifteenth page brings the bonus of 20, even if it's all wood. Waiting is free.
 - Carving charges for just the pieces that a page is short of, and a page that's ready pays just what it quotes, including any bonus. The pay that a page quotes before it's carved for, as in "then +18", is only tested.
 - **The shelf's purchases account for the purse,** which is 150, plus their profits and any bonus, less the wood. Each turn's bronze is listed once, and each piece is credited with just the pages that it printed, at the rate that each paid. A purchase has earned its metal exactly when its pay covers its price.
+- A purchase's pages are just those that its pieces printed, lowest first. The wording of its line, and that it's on the screen, are only tested.
 - The counts and coins for sealed, late and other pages are those of the pages that were printed, and the coins add up to all that the pages paid. Which of those lines the statement shows is only tested.
 
 **The advisor** (game.stet, forecast.stet and advisor.stet)

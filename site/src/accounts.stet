@@ -175,6 +175,19 @@ pub fn Purchase.symbols(self) -> List<Symbol> { @pieces.map(piece => piece.symbo
 
 pub fn Purchase.has(self, id: PieceId) -> Bool { @pieces.any(piece => piece.id == id) }
 
+// The numbers of the pages that any of its pieces printed, lowest first.
+pub fn Purchase.pages(self, shop: Shop) -> List<Int> {
+  claim every at in 1..result.size { result[at - 1] <= result[at] }
+  claim every number: Int {
+    result.has(number) == any print in shop.prints {
+      print.page.number == number and any piece in @pieces { print.pieces.has(piece.id) }
+    }
+  }
+
+  served = shop.prints.filter(print => print.pieces.any(id => @has(id)))
+  served.map(print => print.page.number).sorted()
+}
+
 pub fn Purchase.cost(self) -> Int {
   claim result == 5 * @pieces.size
 

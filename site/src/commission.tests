@@ -89,7 +89,8 @@ test "a purchase is credited with what its pages paid, and its circles still cou
     == "+70 | +51 | −8 | +12 | +62 | +6 | +20 | +28 | +2 | +5 | +6 | −8 | −4"
   expect 150 + tab.texts(css(".trees b")).sum(text => amount(text)) - 20 + 20 == 392
   tab.click(css("#purchase-9"))
-  expect text_of(tab, "#story").ends_with("It cost 25 and earned 27.")
+  expect text_of(tab, "#story")
+    .ends_with("It cost 25 and earned 27, on pages 2, 5, 6, 8, 11 and 15.")
 
   ordinary = open_tab("/", browser: "friend")
   ordinary.store(:local, "enough-type-game", old_save())

@@ -44,9 +44,15 @@ li span {
   text-align: center;
 }
 
-#story { margin: 0.6rem 0 0; font-style: italic; text-align: center; }
+/* Dense packing fills the rest of the chosen purchase's row, and so puts the line under it. */
+.trees {
+  display: grid;
+  grid-auto-flow: dense;
+  grid-template-columns: repeat(auto-fill, minmax(min(4.7rem, 22%), 1fr));
+  gap: 0.35rem;
+}
 
-.trees { display: grid; grid-template-columns: repeat(auto-fill, minmax(min(4.7rem, 22%), 1fr)); gap: 0.35rem; }
+#story { grid-column: 1 / -1; margin: 0; font-style: italic; text-align: center; scroll-margin: 0.35rem; }
 
 button {
   display: flex;

@@ -5,7 +5,7 @@ import ./casting { Casting }
 import ./marks
 import ./session
 import ./sheet { Sheet }
-import ./shop { Print }
+import ./shop { Print, Shop }
 import ./symbols
 import ./wording
 
@@ -13,6 +13,13 @@ pub view Shelf() {
   var chosen_turn: Int? = none
   live purchases = accounts.purchases(session.game.shop)
   live chosen = @purchases.first_where(purchase => purchase.turn == @chosen_turn)
+
+  // The line opens under the purchase's row, which may be at the foot of the screen.
+  fn choose(turn: Int) {
+    @chosen_turn = turn
+    Window.scroll_into_view("story")
+    Window.scroll_into_view("purchase-{turn}")
+  }
 
   <Pages chosen={@chosen}/>
   <section class="panel purchases">
@@ -34,8 +41,19 @@ pub view Shelf() {
         <Tree
           purchase={purchase}
           aria-pressed={is_chosen}
-          on.click={@chosen_turn = if is_chosen { none } else { purchase.turn }}
+          style.order={purchase.turn}
+          on.click={if is_chosen { @chosen_turn = none } else { choose(purchase.turn) }}
         />
+      }
+      // Only its style moves the line, since a screen reader might not read a new element.
+      if not @purchases.is_empty() {
+        <p id="story" role="status" style.order={@chosen_turn else 0}>
+          if @chosen is some(purchase) {
+            {story(purchase, session.game.shop)}
+          } else {
+            "Choose a purchase to light up what it printed."
+          }
+        </p>
       }
     </div>
   </section>
@@ -68,13 +86,6 @@ view Pages(chosen: Purchase?) {
         </li>
       }
     </ol>
-    <p id="story" role="status">
-      if chosen is some(purchase) {
-        {story(purchase)}
-      } else {
-        "Choose a purchase to light up what it printed."
-      }
-    </p>
   </section>
 }
 
@@ -85,9 +96,15 @@ view Seal() {
   </svg>
 }
 
-fn story(purchase: Purchase) -> Text {
+fn story(purchase: Purchase, shop: Shop) -> Text {
+  pages = match purchase.pages(shop) {
+    [] => ""
+    [only] => ", on page {only}"
+    several => ", on pages {wording.series(several.map(number => "{number}"))}"
+  }
+
   "Turn {purchase.turn}: {symbols.describe(purchase.symbols())}. "
-    + "It cost {purchase.cost()} and earned {purchase.earnings()}."
+    + "It cost {purchase.cost()} and earned {purchase.earnings()}{pages}."
 }
 
 view Tree(purchase: Purchase, ...button) {
@@ -95,7 +112,7 @@ view Tree(purchase: Purchase, ...button) {
     id="purchase-{purchase.turn}"
     class="plain"
     class.earned={purchase.earned_its_metal()}
-    aria-label={story(purchase)}
+    aria-label={story(purchase, session.game.shop)}
     ...
   >
     <small>"Turn {purchase.turn}"</small>
