@@ -5,7 +5,7 @@ A drafting game about stocking a print shop, inspired by early Korean metal prin
 It's a web page of HTML and SVG, written in Stet. Stet's pages are experimental, and this one has been tried only in Chromium.
 
     stet run --watch    # serves the page, and needs Node 22.15 or later
-    stet test           # runs the tests
+    stet test           # runs the tests, and with --scripts, measures large text too
     stet prove          # proves the claims
     stet release        # writes the site to site/dist
 
@@ -26,6 +26,10 @@ Point at a mold, or Tab to it, to see where its pieces would go. A compartment o
 While "New book" warns that it gives up a game, only pressing "Start" itself does so. With no game to lose, Enter in the number starts the book too.
 
 At the end, choose a purchase to light up what it printed. A line opens under its row, with its cost, its earnings and those pages, lowest first, and the page scrolls as far as it takes to show both the purchase and the line.
+
+### Screens and large text
+
+With the browser's font size at up to 24 pixels, on a screen 360 wide or more, nothing is cut off or overlaps, and the page doesn't scroll sideways. That goes for both kinds of game, the ending and the dialogs. The text stays large, and the panels fold to make room. At the usual 16 pixels, the page fits 320.
 
 ### A damaged save
 
@@ -147,6 +151,7 @@ A book is also proved to have 3 sample pages, 15 numbered pages and 24 offers, a
 - **The money:** that carving leaves a page's promised pay as it was, and the chart's history of the purse.
 - **That no stray key gives up a game,** which is tried with generated keys in the "New book" dialog.
 - **That a notice shows exactly when a save is damaged,** which is tried on generated saves that are intact, cut short, misspelled or have a refused move. Damage that leaves another sound save, such as a changed digit, can't be noticed.
+- **The limits for screens and large text.** test/large_text.mjs measures the words, controls and pictures of eleven scenes in both kinds, on 25 screens. It drives Chromium itself, since a page test can't set the font size, and it sees only the fonts that the machine has.
 - What's on a book's pages and molds, the countdowns on tied-up type, the red dots, saving, Undo, and that Tab lights up what a pointer does.
 - **Everything that's drawn.** The page tests read figures and drawings back from games of book 1377. They follow the advisor's count and what's to come through a whole game, add up a full shelf, and compare each page's button with the purse. They read the chart's gridlines in three books, and measure the type case and the due lines on a phone. In 20 other books, what the last four turns promise is compared with what waiting brings. In generated commissions, the words of each page's due line are compared with what waiting and printing bring.
 

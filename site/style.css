@@ -56,14 +56,20 @@ button:not(.primary, .plain, th *) {
 
   > header {
     display: flex;
+    flex-wrap: wrap;
     align-items: center;
-    gap: 0.6rem;
+    gap: 0.25rem 0.6rem;
     min-height: 2rem;
     margin-bottom: 0.5rem;
 
     h2 { margin: 0; color: var(--bronze); font-size: 1.15rem; white-space: nowrap; }
     p { flex: 1; margin: 0; color: var(--faded); font-size: 0.9rem; line-height: 1.2; }
   }
+}
+
+/* A screen is less than 20rem wide only with large text. Other sheets use the same limit. */
+@media (width < 20rem) {
+  .panel > header p { flex-basis: 100%; }
 }
 
 dialog { border: 1px solid #5a3d25; background: var(--bench); color: var(--paper); }

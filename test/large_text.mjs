@@ -4,13 +4,13 @@
 import { with_tab } from "./support/browser.mjs";
 import { faults } from "./support/faults.mjs";
 
-// The wider ones are on both sides of the widths at which the layout changes.
+// Each font size, with its widths. Several are just wide enough for a more crowded layout.
 const screens = [
   [16, [320, 360, 390, 560, 896, 1280]],
   [18, [360, 414]],
   [20, [360, 390, 430, 1120]],
   [22, [360, 480]],
-  [24, [360, 390, 430, 480, 540, 600, 768, 900, 1280, 1344, 1920]],
+  [24, [360, 390, 430, 480, 528, 600, 768, 900, 1280, 1344, 1920]],
 ].flatMap(([font_size, widths]) => widths.map(width => [font_size, width]));
 
 // "c3" pours the mold at index 3, "w1" carves wood for page 1, "p1" prints it, and "-" waits.

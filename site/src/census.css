@@ -13,3 +13,14 @@ b { flex: none; width: 3.2rem; font-weight: normal; }
   .census :global(th button) { gap: 0; margin: 0; padding-inline: 0; }
   .census :global(th:not([aria-sort$="ending"]) svg) { display: none; }
 }
+
+/* Where six columns might not fit, each row folds into two lines of three. */
+@media (width < 22rem) {
+  .census :global(table tr) {
+    display: grid;
+    grid-template-columns: repeat(3, minmax(0, 1fr));
+    border-bottom: 1px solid #6b5a45;
+  }
+
+  .census :global(table tr > *) { border: 0; box-shadow: none; }
+}

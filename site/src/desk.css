@@ -16,13 +16,13 @@ li p span { display: inline-block; margin-left: 0.2rem; color: var(--faded); }
 li .due { font-size: 0.8rem; }
 .due.pressing { color: var(--bronze); font-weight: bold; }
 .due.late { color: var(--loss); }
-li button { flex-wrap: wrap; gap: 0 0.4rem; height: auto; padding-inline: 0.25rem; }
+li button { flex-wrap: wrap; gap: 0 0.4rem; height: auto; padding-inline: 0.25rem; white-space: normal; }
 li button small { color: var(--faded); }
 
 @container (width < 35rem) {
   li p span { display: block; margin: 0; font-size: 0.8rem; }
   li .due { margin-inline: 0.3rem; }
-  li button { align-content: center; min-height: 2.6rem; font-size: 0.9rem; line-height: 1.15; }
+  li button { align-content: center; min-height: 2.6rem; padding-block: 0.2rem; font-size: 0.9rem; line-height: 1.15; }
 }
 
 @keyframes arrive {

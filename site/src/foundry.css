@@ -64,6 +64,10 @@
   .mold[aria-disabled="false"]:hover .price { background: var(--bronze); color: var(--ink); }
 }
 
+@media (width < 20rem) {
+  .molds { grid-template-columns: repeat(2, minmax(0, 5.5rem)); justify-content: space-evenly; row-gap: 1rem; }
+}
+
 @keyframes arrive {
   from { opacity: 0; transform: translateY(0.5rem); }
 }

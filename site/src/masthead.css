@@ -1,10 +1,10 @@
 .masthead { display: flex; flex-wrap: wrap; align-items: center; gap: 0.25rem 1.5rem; }
 hgroup { flex: 1; }
-.tools { display: flex; gap: 0.4rem; }
+.tools { display: flex; flex-wrap: wrap; gap: 0.4rem; }
 h1 { margin: 0; font-size: clamp(1.2rem, 2.3vw, 1.7rem); line-height: 1.15; }
 hgroup p { margin: 0; color: var(--faded); font-size: 0.9rem; font-style: italic; }
 
-dl { display: flex; gap: clamp(1rem, 3vw, 2rem); margin: 0; white-space: nowrap; }
+dl { display: flex; flex-wrap: wrap; gap: 0 clamp(1rem, 3vw, 2rem); margin: 0; white-space: nowrap; }
 dl > div { display: block; }
 dt { color: var(--faded); font-size: 0.85rem; }
 dd { display: flex; align-items: center; gap: 0.35rem; height: 1.7rem; margin: 0; font-size: 1.45rem; }
@@ -22,4 +22,9 @@ dd { display: flex; align-items: center; gap: 0.35rem; height: 1.7rem; margin: 0
 
 @media (width < 52rem) {
   dl { order: 1; justify-content: space-between; width: 100%; }
+}
+
+@media (width < 20rem) {
+  hgroup, dl > div:has(.track) { flex-basis: 100%; }
+  .track { width: 13.5rem; }
 }

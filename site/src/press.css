@@ -6,6 +6,10 @@ g { animation: lock 0.5s ease-out; }
 li p { margin: 0; color: var(--faded); font-size: 0.9rem; line-height: 1.25; }
 b { display: block; color: var(--paper); }
 
+@media (width < 20rem) {
+  ul { grid-template-columns: 1fr; }
+}
+
 @keyframes lock {
   from { opacity: 0; translate: -2rem 0; }
 }

@@ -1,5 +1,5 @@
 figure { max-width: 28rem; margin: 0; }
-figcaption { display: flex; gap: 0.75rem; margin: 0; color: var(--faded); font-size: 0.85rem; }
+figcaption { display: flex; flex-wrap: wrap; justify-content: end; gap: 0 0.75rem; margin: 0; color: var(--faded); font-size: 0.85rem; }
 figcaption .yours { margin-left: auto; }
 svg { display: block; width: 100%; }
 path { stroke: #fff2; }

@@ -73,3 +73,7 @@ button b { color: var(--loss); font-size: 1.15rem; }
 button.earned b { color: var(--gain); }
 circle { fill: var(--paper); stroke: var(--ink); stroke-width: 1.5; }
 text { fill: var(--ink); font-size: 18px; font-weight: bold; text-anchor: middle; }
+
+@media (width < 20rem) {
+  ol, .trees { grid-template-columns: repeat(3, minmax(0, 1fr)); }
+}

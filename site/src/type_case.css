@@ -67,6 +67,10 @@ h3 small { margin-left: auto; color: var(--faded); font-size: 0.8rem; font-weigh
   .demand { flex-direction: column; }
 }
 
+@media (width < 20rem) {
+  ul { grid-template-columns: repeat(2, minmax(0, 1fr)); }
+}
+
 @keyframes drop {
   from { opacity: 0; transform: translateY(-0.6rem) scale(1.4); }
 }

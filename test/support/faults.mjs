@@ -19,8 +19,10 @@ export function faults(font_size) {
     for (const box of range.getClientRects()) things.push({ node, box: ink(box) });
   }
 
-  // A seal is stamped on its page, a tag hangs over its mold, and a heading's button has no edge.
-  for (const node of root.querySelectorAll(":is(button, input, svg, [role=img]):not(.seal, .mold svg, th button)")) {
+  // A seal is stamped on its page, and a heading's button has no edge. A tag hangs over its mold's
+  // picture, but has to leave the pieces clear.
+  const solids = ":is(button, input, svg, [role=img], .mold .face):not(.seal, th button, .mold svg)";
+  for (const node of root.querySelectorAll(solids)) {
     if (is_shown(node)) things.push({ node, box: node.getBoundingClientRect() });
   }
 
