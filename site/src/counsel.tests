@@ -1,4 +1,4 @@
-import test_tabs { css, open_tab }
+import test_tabs { BrowserTab, css, open_tab }
 import ./book { Book, BookNumber, Page }
 import ./helpers {
   book_of, careless_moves, page_of, play_all, purse_after_printing, spell, wait_until,
@@ -180,4 +180,40 @@ test "of two pages that are ready, she prints the one that uses no wood" with te
   tab.click("Ask her advice")
   expect text_of(tab, "#purse, #state-1, #state-3") == "41 | Page 1 Ready | Page 3 Ready"
   expect text_of(tab, "#advice") == "I'd print page 3."
+}
+
+// Turn 22 of the ordinary book 9695, with one page left.
+fn open_last_page() -> BrowserTab {
+  moves = [
+    `{"cast":3},{"cast":2},{"cast":1},{"cast":3},{"cast":3},{"cast":3},{"print":2},{"cast":0}`,
+    `{"print":3},{"cast":3},{"print":4},{"cast":3},{"print":6},{"cast":0},{"carve":7},{"print":5}`,
+    `{"print":1},{"print":7},{"print":9},{"cast":1},{"print":8},{"carve":11},{"print":11}`,
+    `{"print":10},{"print":12},{"print":14},{"print":15},"wait"`,
+  ]
+  tab = open_tab("/")
+  tab.store(:local, "enough-type-game", `{"book":9695,"moves":[` + moves.join(",") + `]}`)
+  tab.click("Ask her advice")
+  tab
+}
+
+fn close_by_advice(tab: BrowserTab) -> Text {
+  while tab.count(css(".verdict")) == 0 { follow_advice(tab) }
+  text_of(tab, "#purse")
+}
+
+test "for a last page, she buys no type that's coming back anyway" with test_tabs {
+  tab = open_last_page()
+  expect text_of(tab, "#turn, #purse, #state-13")
+    == "Turn 22 of 24 | 245 | Page 13 1 missing, 2 tied up"
+  expect text_of(tab, ".tag") == "−10 | −15 | −10 | −18"
+  expect text_of(tab, "#advice") == "I'd spend nothing more, and wait a turn."
+  expect close_by_advice(tab) == "288"
+}
+
+test "she holds a last page that's ready, if bronze is coming to replace its wood" with test_tabs {
+  tab = open_last_page()
+  pour(tab, 3)
+  expect text_of(tab, "#state-13") == "Page 13 Ready" and tab.count(css("#page-13 .rough")) == 1
+  expect text_of(tab, "#advice") == "I'd spend nothing more, and wait a turn."
+  expect close_by_advice(tab) == "278"
 }
