@@ -365,21 +365,14 @@ fn best_by_waiting(take game: Game, number: Int) -> Int {
   purses.max() else panic("the game was over")
 }
 
-test "with one page of a commission left, a tag is exactly what its mold adds to the best ending" (
+test "on a careless game's last page, her tags and her play match the best ending" (
   number: BookNumber,
   seed: u32,
 ) {
-  var game = Game(Book(number), :commission)
-  for move in careless_moves(Book(number), seed, :commission) {
-    if game.pages_left() == 1 {
-      last = game.desk()[0].number
-      for index, mold in game.offer() {
-        var poured = copy game
-        if not poured.play(:cast(index)) { continue }
-        expect appraise(game, mold) == best_by_waiting(poured, last) - best_by_waiting(game, last)
-      }
-    }
-
+  kind = each(Kind.ordinary, Kind.commission)
+  var game = Game(Book(number), kind)
+  for move in careless_moves(Book(number), seed, kind) {
+    if game.pages_left() == 1 { expect_best_last_page(game) }
     _ = game.play(move)
   }
 }
@@ -455,4 +448,50 @@ test "in a commission that can't be finished, she buys no seal for a page that s
   wait_until(edit game, 23)
   expect game.desk().map(page => accounts.page_pay(game.shop, page)) == [6, 27, 60]
   expect next_move(game) == :print(15)
+}
+
+// The first turn with one page left, which is 21 to 24. The mold is the only offer, and was poured
+// `stock` times. The three pages before are all `earlier`, so their type is tied up or in wood.
+fn at_last_page(earlier: Str, last: Str, mold: Str, stock: Size, turn: Int, kind: Kind) -> Game {
+  var game =
+    Game(book_of("moon", List.filled(11, "eye") + List.filled(3, earlier) + [last], mold), kind)
+  play_all(edit game, List.filled(stock, Move.cast(0)))
+  wait_until(edit game, turn - 14)
+  for number in 1..=14 {
+    _ = game.play(:carve(number))
+    expect game.play(:print(number))
+  }
+
+  game
+}
+
+fn expect_best_last_page(game: Game) {
+  last = game.desk()[0].number
+  best = best_by_waiting(game, last)
+  expect play_out(game).purse() >= best
+  for index, mold in game.offer() {
+    var poured = copy game
+    if not poured.play(:cast(index)) { continue }
+    expect appraise(game, mold) == best_by_waiting(poured, last) - best
+  }
+}
+
+test "with one page left, her tags count from its best turn, and she closes no lower than that" (
+  earlier: [Few; 4],
+  last: [Few; 7],
+  pieces: [Few; 3],
+  stock: Few,
+) {
+  (kind, turn) = (each(Kind.ordinary, Kind.commission), each(21..=24))
+  var game =
+    at_last_page(names_of(earlier), names_of(last), names_of(pieces), stock + 1, turn, kind)
+  while not game.is_over() {
+    expect_best_last_page(game)
+    for move in [Move.cast(0), Move.carve(15)] {
+      var begun = copy game
+      if begun.play(move) { expect_best_last_page(begun) }
+    }
+
+    expect game.play(:wait)
+  }
 }
