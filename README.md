@@ -84,6 +84,7 @@ Wood still pays nothing, and the other prices and rules are the same. Each page 
 - The advisor adds half a sighting to each of the twelve symbols. Her appraisals are rough, and she can be beaten.
 - She doesn't plan ahead, and needn't. So she can lose money, above all when she takes over a poorly stocked shop. Even from the start, she closes below 150 in 41 of the 9,999 ordinary books.
 - Until turn 24 she works to finish the book if she can, whatever the wood costs, and picks the page that loses least to wood, counting lost pay as well as carving. While the book can be finished, her tags count the carving that a mold would save. Once it can't, they count only its pay, and she prints what pays best.
+- With one page left, in either kind of game, a tag is what its mold adds to printing that page on its best turn, less its price, and she waits if returning type would make the page bring more. So following her never closes lower than printing that page on its best turn without pouring.
 - On turn 24, following her never leaves you poorer than just waiting, and on a tie she prints. So she passes over even a mold with a good tag, if the last page would still lose money.
 - A save must never silently turn into a different game. It's a kind of game, a book's number and a list of moves, so a change to a price, a rule of play or the way that books are made has to keep the old rules for it, or tell the player. Tests in journal.tests pin one saved game of each kind, and have to stay. A save that names no kind is ordinary, and an ordinary game is still saved that way.
 
@@ -147,7 +148,7 @@ A book is also proved to have 3 sample pages, 15 numbered pages and 24 offers, a
 
 ### Only tested
 
-- **The advisor:** her appraisals and play, that her shares add up to one, the total that she quotes for unseen symbols, that her advice can always be followed, and that changing unseen pages or later offers changes none of it. The last two are tried on every turn of generated games. Her tags for a book's last page, and her play in an unfinished book's last three turns, are compared with what the moves really bring. So are the page that she picks, her reason for carving, and her play from any point in turn 24, where she has to print a last page that breaks even. All of that is tried in both kinds of game, except that in a commission the page that she picks is checked only in examples. There she also has to average at least 345 over books 1 to 200, and while the book can be finished, carving for her page mustn't turn her to another.
+- **The advisor:** her appraisals and play, that her shares add up to one, the total that she quotes for unseen symbols, that her advice can always be followed, and that changing unseen pages or later offers changes none of it. The last two are tried on every turn of generated games. Her tags and her play for a book's last page are compared with printing it on each turn that's left. Her play in an unfinished book's last three turns is compared with what the moves really bring. So are the page that she picks, her reason for carving, and her play from any point in turn 24, where she has to print a last page that breaks even. All of that is tried in both kinds of game, except that in a commission the page that she picks is checked only in examples. There she also has to average at least 345 over books 1 to 200, and while the book can be finished, carving for her page mustn't turn her to another.
 - **The money:** that carving leaves a page's promised pay as it was, and the chart's history of the purse.
 - **That no stray key gives up a game,** which is tried with generated keys in the "New book" dialog.
 - **That a notice shows exactly when a save is damaged,** which is tried on generated saves that are intact, cut short, misspelled or have a refused move. Damage that leaves another sound save, such as a changed digit, can't be noticed.

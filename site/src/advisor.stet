@@ -18,12 +18,18 @@ pub fn appraise(game: Game, mold: Mold) -> Int {
   claim before piece_gain(_, forecast, _, _) { forecast == Forecast(game.seen_pages()) }
 
   forecast = Forecast(game.seen_pages())
-  var gain = if game.shop.kind == :commission { F64(desk_gain(game, mold)) } else { 0.0 }
+  var gain = if weighs_whole_pages(game) { F64(desk_gain(game, mold)) } else { 0.0 }
   for at, symbol in mold.symbols {
     gain += piece_gain(game, forecast, symbol, extra: symbol.count_in(mold.symbols[..=at]))
   }
 
   gain.round().to_int() else panic("a gain is a small number")
+}
+
+// Whether she works out the desk page by page, and not piece by piece. A seal hangs on a whole
+// page, and a last page can wait for its type without holding up another.
+fn weighs_whole_pages(game: Game) -> Bool {
+  game.shop.kind == :commission or game.pages_left() == 1
 }
 
 // What the shop would gain from its first extra piece of a symbol, or its second, and so on. The
@@ -42,7 +48,7 @@ fn piece_gain(game: Game, forecast: Forecast, symbol: Symbol, extra: Int) -> F64
 
 // How many of the remaining runs of pages she expects to need at least `extra` more of a symbol
 // than the shop has in these materials. The desk is one run, which she can count, and for the
-// others she has the forecast. A commission's desk is left to `desk_gain`.
+// others she has the forecast. If she weighs whole pages, the desk is left to `desk_gain`.
 fn runs_short(
   game: Game,
   forecast: Forecast,
@@ -54,7 +60,7 @@ fn runs_short(
   free = game.shop.free_pieces(symbol).count(id => materials.has(game.shop.pieces[id].material))
   copies = owned + extra
   is_desk_short = desk_demand(game, symbol, tied_up: owned - free) >= copies
-  known = if game.shop.kind == :ordinary and is_desk_short { 1.0 } else { 0.0 }
+  known = if is_desk_short and not weighs_whole_pages(game) { 1.0 } else { 0.0 }
   unread = min(game.pages_left(), game.printing_turns_left()) - game.desk().size
   if unread <= 0 { return known }
   pages = min(unread, run_length)
@@ -67,9 +73,9 @@ fn desk_demand(game: Game, symbol: Symbol, tied_up: Int) -> Int {
   max(tied_up + (needs.last() else 0), needs.last_items(game.printing_turns_left()).sum())
 }
 
-// What a mold adds to a commission's desk. A seal hangs on a whole page, so this can't go piece by
-// piece. The desk is one run, so she counts only the page that the mold helps most. In a book that
-// can't be finished she prints what pays best, so she counts only what it adds to the best pay.
+// What a mold adds to the desk, with each page on its best turn. The desk is one run, so she counts
+// only the page that the mold helps most. In a book that can't be finished she prints what pays
+// best, so she counts only what it adds to the best pay.
 fn desk_gain(game: Game, mold: Mold) -> Int {
   var poured = copy game.shop
   poured.cast(mold)
@@ -113,8 +119,8 @@ fn is_repaid_at_once(game: Game, mold: Mold) -> Bool {
 }
 
 // While an ordinary book can be finished, she prints the page that loses least to wood, and spends
-// a spare turn if even that needs carving. Once a book of either kind can't be, and on the last
-// turn, she prints only what pays.
+// a spare turn if even that needs carving, or if it's the last and would gain by waiting. Once a
+// book of either kind can't be, and on the last turn, she prints only what pays.
 pub fn next_move(game: Game) -> Move {
   // Playing on in a copy of the game would show her the pages to come.
   claim Game.play never called
@@ -134,6 +140,7 @@ pub fn next_move(game: Game) -> Move {
   if game.shop.kind == :commission { return mind_seals(game) }
   desk = game.desk()
   page = desk.min_by(waiting => loss_to_wood(game, waiting)) else return :wait
+  if game.pages_left() == 1 and pays_to_wait(game.shop, page) { return :wait }
   if game.shop.can_print(page) { return :print(page.number) }
   if game.printing_turns_left() > game.pages_left() { :wait } else { :carve(page.number) }
 }
@@ -167,8 +174,12 @@ fn mind_seals(game: Game) -> Move {
   }) else return :wait
 
   has_spare_turn = game.printing_turns_left() > game.pages_left()
-  if has_spare_turn and gain_by_waiting(shop, later => profit(later, page)) > 0 { return :wait }
+  if has_spare_turn and pays_to_wait(shop, page) { return :wait }
   if shop.can_print(page) { :print(page.number) } else { :carve(page.number) }
+}
+
+fn pays_to_wait(shop: Shop, page: Page) -> Bool {
+  gain_by_waiting(shop, later => profit(later, page)) > 0
 }
 
 fn gain_by_waiting(shop: Shop, value: fn(Shop) -> Int) -> Int {

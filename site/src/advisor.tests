@@ -25,10 +25,11 @@ test "bronze saves no carving where there's wood already" {
   expect appraise(game, mold_of("moon")) == -2 and next_move(game) == :print(1)
 }
 
-test "type that's tied up doesn't count toward the page on the desk" {
-  var game = at_first_page(["moon", "moon"])
+test "type that's tied up doesn't count toward a page on the desk, unless it's the last" {
+  (pages, tag) = each((["moon", "moon", "bell"].list(), 2), (["moon", "moon"].list(), -5))
+  var game = at_first_page(pages)
   play_all(edit game, [:cast(0), :print(1)])
-  expect appraise(game, mold_of("moon")) == 2
+  expect appraise(game, mold_of("moon")) == tag
 }
 
 test "an unseen symbol is worth something while there are pages to come" {
@@ -176,7 +177,7 @@ test "wood that's tied up is no reason to pay for bronze that no page needs" {
   expect appraise(game, mold_of("eye")) == -5
 }
 
-test "with one page left, a tag is exactly what its mold adds to printing that page now" (
+test "with one page left, a tag is exactly what its mold adds to that page on its best turn" (
   number: BookNumber,
   molds: [u8; 20],
 ) {
@@ -195,7 +196,7 @@ test "with one page left, a tag is exactly what its mold adds to printing that p
   for index, mold in game.offer() {
     var poured = copy game
     if not poured.play(:cast(index)) { continue }
-    expect appraise(game, mold) == purse_after_printing(poured, 15) - purse_after_printing(game, 15)
+    expect appraise(game, mold) == best_by_waiting(poured, 15) - best_by_waiting(game, 15)
   }
 }
 
