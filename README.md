@@ -9,10 +9,6 @@ It's a web page of HTML and SVG, written in Stet. Stet's pages are experimental,
     stet prove          # proves the claims
     stet release        # writes the site to site/dist
 
-## A question for the owner
-
-Should a figure that rounds to 0 say a flat "none to come" while pages are still to come? You asked for those words, but the brief has the advisor leave some chance for symbols that haven't appeared. So for now it says "almost none to come". The words and their claims are in `Forecast.outlook`.
-
 ## How to play
 
 For six turns you only stock up, and pouring a mold ends the turn. After that, up to three pages wait on the desk, and on each turn you can:
@@ -21,7 +17,7 @@ For six turns you only stock up, and pouring a mold ends the turn. After that, u
 2. **Carve** in wood whatever a page lacks, at 4 coins a piece. This can put you in debt, which pouring can't.
 3. **Print** one page, or **wait**. Either ends the turn. A symbol pays 3 coins in bronze and nothing in wood, and a whole book pays 20 more.
 
-Point at a mold, or Tab to it, to see where its pieces would go. A compartment of the type case lights up its symbol in the same way. Ask the advisor if you want her appraisal. Undo takes back this turn's pouring and carving. The game is saved in the browser, and a book's number always gives the same pages and molds, so a friend can try yours.
+Point at a mold, or Tab to it, to see where its pieces would go. A compartment of the type case lights up its symbol in the same way. Ask the advisor if you want her appraisal. Undo takes back this turn's pouring and carving. A run of quick clicks makes one move. The game is saved in the browser, and a book's number always gives the same pages and molds, so a friend can try yours.
 
 While "New book" warns that it gives up a game, only pressing "Start" itself does so. With no game to lose, Enter in the number starts the book too.
 
@@ -82,7 +78,7 @@ Wood still pays nothing, and the other prices and rules are the same. Each page 
 - The closing chart has a labeled gridline at every 150 coins, from 0 up to the highest purse on it, whether that's yours or hers.
 - The sample is three extra pages, written with the same frequencies as the rest. They aren't printed.
 - The advisor adds half a sighting to each of the twelve symbols. Her appraisals are rough, and she can be beaten.
-- She doesn't plan ahead, and needn't. So she can lose money, above all when she takes over a poorly stocked shop. Even from the start, she closes below 150 in 41 of the 9,999 ordinary books.
+- She doesn't plan ahead, and needn't. So she can lose money, above all when she takes over a poorly stocked shop. Even from the start, she closes below 150 in 41 of the 9,999 ordinary books, and in 52 commissions.
 - Until turn 24 she works to finish the book if she can, whatever the wood costs, and picks the page that loses least to wood, counting lost pay as well as carving. While the book can be finished, her tags count the carving that a mold would save. Once it can't, they count only its pay, and she prints what pays best.
 - With one page left, in either kind of game, a tag is what its mold adds to printing that page on its best turn, less its price, and she waits if returning type would make the page bring more. So following her never closes lower than printing that page on its best turn without pouring.
 - On turn 24, following her never leaves you poorer than just waiting, and on a tie she prints. So she passes over even a mold with a good tag, if the last page would still lose money.
@@ -94,8 +90,12 @@ In a commission:
 - Only printed pages are marked "Late" on the shelf, or counted in the statement. The rest are "Not printed".
 - A tag counts what its mold adds to the one page on the desk that it helps most, printed on that page's best turn, or once the book can't be finished, what it adds to the best pay on the desk. For pages to come, she hopes for seals, and counts 5 a symbol. Saved carving counts as it does in an ordinary game.
 - While the book can be finished, she picks the page whose pay would gain least by waiting, rather than the one that loses least to wood. She spends a spare turn only if type that's coming back would make that page bring more, and never in the hope of a mold. So she may carve with turns to spare, and says why.
-- Once it can't be finished, she prints what pays best, unless that page's seal is on its way.
+- Once it can't be finished, she prints what pays best, unless that page's seal is on its way. She may wait for that seal even while another page could print.
 - She averages 400 over books 1 to 200.
+
+## A known limit
+
+A screen reader isn't told which symbols a page lacks. It gets the page's symbols and how many are missing, and only the ink says which.
 
 ## The rules that it keeps
 
