@@ -142,6 +142,7 @@ The proofs are about the rules, and assume that the code doesn't panic or overfl
 - The pages to come are those that haven't reached the desk, but no more than the turns left after this one. **None is counted that couldn't arrive by turn 24.**
 - Her figure for a symbol is exactly the sum under "What's to come", with a half rounded up. She says "none to come" exactly when no page is to come, and otherwise "almost none to come" for a figure of 0. That the type case puts the right sightings and pages into the sum is only tested.
 - On turn 24, or once the book can't be finished, she never advises a carving that costs more than the pay that its page quotes. The count of pages left, which tells her whether the book can be finished, is only tested.
+- With one page left, she never advises printing it or carving for it if, one or two turns later and by turn 24, it would quote more pay after the cost of its wood. That she does then print it, and that following her closes no lower than its best turn, are only tested.
 - On turn 24, she advises a mold only if some page on the desk would then quote enough pay to cover the mold and any wood that the page still needs. That following her on that turn never leaves you poorer than waiting is only tested.
 
 A book is also proved to have 3 sample pages, 15 numbered pages and 24 offers, and "another book" is never the one that's open. That last proof relies on Stet's experimental model of a page's state.

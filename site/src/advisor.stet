@@ -157,6 +157,19 @@ pub proof fn a_last_mold_is_repaid(game: Game, index: Int, poured: Shop) {
   }
 }
 
+// She never prints a last page, or carves for it, if waiting for type would make it bring more.
+pub proof fn a_last_page_is_not_hurried(game: Game, number: Int, later: Shop) {
+  require game.pages_left() == 1,
+    next_move(game) == :print(number) or next_move(game) == :carve(number)
+  require is_after_waiting(later, game.shop)
+
+  claim any page in game.desk() {
+    page.number == number
+      and accounts.pay_due(later, page) - 4 * later.missing(page).size
+        <= accounts.pay_due(game.shop, page) - 4 * game.shop.missing(page).size
+  }
+}
+
 fn loss_to_wood(game: Game, page: Page) -> Int {
   unpaid = page.symbols.size * Grade.ordinary.rate - accounts.page_pay(game.shop, page)
   unpaid + game.shop.missing(page).size * carving_price
@@ -178,7 +191,20 @@ fn mind_seals(game: Game) -> Move {
   if shop.can_print(page) { :print(page.number) } else { :carve(page.number) }
 }
 
+// Whether `later` is the same shop after waiting, on a turn that the game still has.
+spec fn is_after_waiting(later: Shop, shop: Shop) -> Bool {
+  later.kind == shop.kind
+    and later.pieces == shop.pieces
+    and later.prints == shop.prints
+    and 1 <= later.turn - shop.turn <= 2
+    and later.turn <= 24
+}
+
 fn pays_to_wait(shop: Shop, page: Page) -> Bool {
+  claim every later: Shop {
+    if is_after_waiting(later, shop) and profit(later, page) > profit(shop, page) { result }
+  }
+
   gain_by_waiting(shop, later => profit(later, page)) > 0
 }
 
