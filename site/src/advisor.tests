@@ -306,6 +306,12 @@ test "she averages at least 345 over the first 200 commissions, and binds all bu
   expect games.map(game => game.pages_left()) == List.filled_by(200, at => Int(at + 1 == 125))
 }
 
+test "her closing purses in books 1 to 200 add up to 53,501, and in commissions to 80,174" {
+  set_time_limit(120s)
+  (kind, total) = each((Kind.ordinary, 53_501), (Kind.commission, 80_174))
+  expect List.filled_by(200, index => play_out(Game(Book(index + 1), kind)).purse()).sum() == total
+}
+
 // A commission on turn 7. The mold is the only offer, and was poured `stock` times.
 fn commission_of(pages: [Str], mold: Str, stock: Size) -> Game {
   var game = Game(book_of("moon", pages, mold), :commission)

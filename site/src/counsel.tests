@@ -78,6 +78,28 @@ test "she tags the molds only when she's asked, and until one is poured" with te
   expect tab.count(css(".tag")) == 0 and text_of(tab, "#advice") == "I'd print page 1."
 }
 
+test "of two molds with the best tag, she chooses the first" with test_tabs {
+  tab = open_tab("/")
+  load(tab, Journal { book: 40 })
+  tab.click("Ask her advice")
+  expect text_of(tab, ".tag") == "+20 | +37 | +41 | +41"
+  expect tab.count(css(".best")) == 1 and tab.count(css("#mold-3 .best")) == 1
+  expect text_of(tab, "#advice").starts_with("I'd pour 2 Moon, 2 Eye.")
+}
+
+test "her advice stays on for a new book, and is off after a reload" with test_tabs {
+  tab = open_tab("/")
+  tab.click("Ask her advice")
+  tab.click("New book")
+  tab.type(css("dialog [inputmode]"), "1377")
+  tab.click("Commission")
+  tab.click("Start")
+  expect tab.is_checked("Ask her advice") and text_of(tab, ".tag") == "+45 | +55 | +72 | +112"
+  tab.reload()
+  expect text_of(tab, "#book") == "Book 1377 · Commission"
+  expect not tab.is_checked("Ask her advice") and tab.count(css(".tag")) == 0
+}
+
 test "on turn 24 she leaves a last page whose wood costs more than the bonus" with test_tabs {
   tab = open_tab("/")
   load(tab, Journal { book: 6 })

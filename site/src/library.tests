@@ -132,6 +132,17 @@ test "Enter gives up a game only on Start, but starts a book if there's no game 
   expect text_of(tab, "#book, #turn") == "Book 34 | Turn 1 of 24"
 }
 
+test "an ending has no game to lose, so there's no warning and Enter starts the book" {
+  tab = open_tab("/")
+  tab.store(:local, "enough-type-game", old_save())
+  tab.click("Bronze")
+  tab.click("New book")
+  expect not tab.has_text(css("dialog"), "This gives up")
+  tab.type(css("dialog [inputmode]"), "9999")
+  tab.press("enter")
+  expect text_of(tab, "#book, #turn") == "Book 9999 | Turn 1 of 24"
+}
+
 const keys: List<Text> = ["enter", "space", "tab", "shift+tab", "down", "7", "backspace", "escape"]
 
 test "whatever keys are pressed in the dialog, only pressing Start gives up a game" {

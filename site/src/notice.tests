@@ -9,6 +9,7 @@ import ./terms { Kind }
 with test_tabs
 
 const unreadable = "Your saved game couldn't be read, so this is a new one."
+const partly = "Part of your saved game couldn't be read, and was left out."
 const left_out = "Some moves in your saved game weren't allowed, and were left out."
 
 fn open_save(text: Str) -> BrowserTab {
@@ -102,10 +103,17 @@ test "a notice shows exactly when the save is damaged, until the player's next s
 
 test "a save with a name that the game doesn't know is told of" {
   tab = open_save(`{"book":5,"movez":["wait"]}`)
-  partly = "Part of your saved game couldn't be read, and was left out."
   expect_lasting(tab, "Book 5 | Turn 1 of 24 | 150", [partly])
   pour(tab, 1)
   expect_lasting(tab, "Book 5 | Turn 2 of 24 | 140", [])
+}
+
+test "a save that's damaged in two ways has one notice, and the next move mends both" {
+  tab = open_save(`{"book":1377,"moves":[{"cast":0},{"print":1}],"note":1}`)
+  expect_lasting(tab, "Book 1377 | Turn 2 of 24 | 140", [partly])
+  wait_turns(tab, 1)
+  expect_lasting(tab, "Book 1377 | Turn 3 of 24 | 140", [])
+  expect tab.stored(:local, "enough-type-game") == `{"book":1377,"moves":[{"cast":0},"wait"]}`
 }
 
 test "starting the very book that stood in for an unreadable save ends the notice" {

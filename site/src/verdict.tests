@@ -1,6 +1,8 @@
 import test_tabs { BrowserTab, css, open_tab }
 import ./journal { Journal }
-import ./playing { follow_advice, load, old_moves, play_short_game, text_of, wait_turns }
+import ./playing {
+  follow_advice, load, old_moves, play_short_game, press_page, text_of, wait_turns,
+}
 
 test "the statement adds up" with test_tabs {
   tab = open_tab("/")
@@ -56,6 +58,40 @@ test "doing all that the advisor says binds the book, and matches her" with test
   expect tab.is_visible("The book is bound") and text_of(tab, "#printed") == "15 of 15"
   expect text_of(tab, ".verdict dd").ends_with("+20 | 304")
   expect text_of(tab, "#comparison").ends_with("You matched her exactly.")
+}
+
+test "following her through the commission of book 125 leaves one page unprinted" with test_tabs {
+  set_time_limit(120s)
+  tab = open_tab("/")
+  load(tab, Journal { book: 125, kind: :commission })
+  tab.click("Ask her advice")
+  while tab.count(css(".verdict")) == 0 { follow_advice(tab) }
+  expect text_of(tab, ".verdict h2") == "Time ran out with 1 page to go"
+  expect text_of(tab, "#shelf-13 .gap") == "Not printed"
+  expect tab.texts(css(".verdict dl > div"))
+    .ends_with(["Bonus for a whole book 0", "Closing purse 396"])
+}
+
+test "in the commission of book 9142, doing nothing beats her" with test_tabs {
+  tab = open_tab("/")
+  load(tab, Journal { book: 9142, kind: :commission })
+  wait_turns(tab, 24)
+  expect text_of(tab, "#comparison")
+    == "With the same pages and the same molds, the advisor closed on 36. You beat her by 114 coins."
+}
+
+test "a book that's all wood is paid only its bonus, and can close in debt" with test_tabs {
+  tab = open_tab("/")
+  wait_turns(tab, 6)
+  for number in 1..=15 {
+    while tab.count(css("#page-{number}")) > 0 { press_page(tab, number) }
+  }
+
+  expect text_of(tab, ".verdict h2, #earned") == "The book is bound | You poured no bronze."
+  expect tab.texts(css(".verdict dt"))[1..4]
+    == ["Pages printed (15)", "Bronze cast (0)", "Wood carved (50)"]
+  expect text_of(tab, ".verdict dd") == "150 | 0 | 0 | −200 | +20 | −30"
+  expect text_of(tab, "#comparison").ends_with("She beat you by 334 coins.")
 }
 
 test "the second click of a double click doesn't clear the shelf" with test_tabs {
