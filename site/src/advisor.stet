@@ -5,7 +5,8 @@ import ./book { Mold, Page }
 import ./forecast { Forecast }
 import ./game { Game, Move }
 import ./marks
-import ./shop { Material, Shop, turns_tied_up }
+import ./schedule { turns_tied_up }
+import ./shop { Material, Shop }
 import ./symbols { Symbol }
 import ./terms { Grade }
 

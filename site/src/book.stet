@@ -1,12 +1,12 @@
 // Everything in a game that's left to chance. It all follows from the book's number, so two people
 // who play the same book get the same pages and the same molds, whatever they choose.
 import random { Rng }
+import ./schedule { last_turn }
 import ./symbols { Symbol }
 
 pub const book_count = 9999
 pub const sample_count = 3
 pub const page_count = 15
-pub const last_turn = 24
 pub const shortest_page = 6
 pub const longest_page = 12
 const molds_per_offer = 4

@@ -1,9 +1,10 @@
 // The pages to be printed, or the sample while the shop is being stocked.
 import ./accounts
 import ./book { Page }
-import ./game { Move, stocking_turns }
+import ./game { Move }
 import ./marks
 import ./pointing
+import ./schedule { stocking_turns }
 import ./session
 import ./sheet { Sheet }
 

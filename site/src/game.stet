@@ -3,14 +3,11 @@
 // uses.
 import json { Json }
 import ./accounts
-import ./book { Book, Mold, Page, last_turn, page_count }
+import ./book { Book, Mold, Page, page_count }
+import ./schedule { desk_size, last_turn, stocking_turns }
 import ./shop { Print, Shop }
 import ./symbols { Symbol }
 import ./terms { Kind }
-
-// No pages arrive during these turns, and pouring a mold ends them.
-pub const stocking_turns = 6
-pub const desk_size = 3
 
 pub type Move = cast(mold: Int) | carve(page: Int) | print(page: Int) | wait
 pub Move is Json

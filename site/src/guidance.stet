@@ -1,12 +1,13 @@
 // What to do next, what the inks mean, and the rules in full.
 import widgets/dialog
 import ./accounts { binding_bonus, bronze_price, carving_price }
-import ./book { last_turn, page_count }
-import ./game { Game, stocking_turns }
+import ./book { page_count }
+import ./game { Game }
 import ./marks { Mark }
+import ./schedule { last_turn, stocking_turns, turns_allowed }
 import ./session
 import ./sheet { Swatch }
-import ./terms { Grade, Kind, turns_allowed }
+import ./terms { Grade, Kind }
 
 pub view Prompt() {
   <div class="prompt">

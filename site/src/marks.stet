@@ -1,6 +1,7 @@
 // What there is to say about each symbol of a page: what prints it, or why nothing can yet.
 import ./book { Mold, Page }
-import ./shop { PieceId, Shop, turns_tied_up }
+import ./schedule { turns_tied_up }
+import ./shop { PieceId, Shop }
 import ./symbols { Symbol }
 
 // A place is lacking if the shop has no piece for it, or none that's back in time.

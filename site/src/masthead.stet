@@ -1,8 +1,8 @@
 // The title, and how the game stands.
-import ./book { last_turn, page_count }
-import ./game { stocking_turns }
+import ./book { page_count }
 import ./guidance { Rules }
 import ./library { Library }
+import ./schedule { last_turn, stocking_turns }
 import ./session
 import ./wording
 

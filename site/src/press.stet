@@ -1,8 +1,9 @@
 // The type that's tied up, still locked in the frames of the last two turns' pages.
 import ./glyphs { Block }
+import ./schedule { turns_tied_up }
 import ./session
 import ./sheet
-import ./shop { Print, turns_tied_up }
+import ./shop { Print }
 
 pub view Press() {
   <section class="panel press">

@@ -1,6 +1,6 @@
 // The player's purse and the advisor's, turn by turn.
 import ./accounts { starting_purse }
-import ./book { last_turn }
+import ./schedule { last_turn }
 
 const left = 30
 const turn_width = 13

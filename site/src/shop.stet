@@ -1,11 +1,9 @@
 // The shop's type, and the rules for printing with it. The claims here write out the two turns as a
 // number, so that they don't depend on the constant that the code uses.
-import ./book { Mold, Page, last_turn }
-import ./game { desk_size, stocking_turns }
+import ./book { Mold, Page }
+import ./schedule { desk_size, last_turn, stocking_turns, turns_allowed, turns_tied_up }
 import ./symbols { Symbol }
-import ./terms { Grade, Kind, turns_allowed }
-
-pub const turns_tied_up = 2
+import ./terms { Grade, Kind }
 
 pub type Material = bronze | wood
 

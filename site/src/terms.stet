@@ -8,9 +8,6 @@ pub table Kind | label: Str   | summary: Str {
 
 pub Kind is Json
 
-// In a commission, a page is due this many turns after its first on the desk.
-pub const turns_allowed = 3
-
 // How a page was printed, and what the patron pays for each of its symbols in bronze. Wood is never
 // paid for.
 pub table Grade | rate: Int | kind: Kind  | label: Str {
