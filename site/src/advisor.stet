@@ -93,14 +93,8 @@ fn best_pay(shop: Shop, pages: [Page]) -> Int {
 
 // The most that something comes to, now or as the shop's type comes back.
 fn best_in_time(shop: Shop, value: fn(Shop) -> Int) -> Int {
-  var later = copy shop, best = value(shop)
-  for turns in 1..=turns_tied_up {
-    if not shop.has_time_for(turns) { break }
-    later.end_turn()
-    best = max(best, value(later))
-  }
-
-  best
+  now = value(shop)
+  max(now, shop.look_ahead(value).max() else now)
 }
 
 // The mold that she would pour, or none if she expects no gain from any that can be poured. On the
@@ -209,10 +203,11 @@ fn pays_to_wait(shop: Shop, page: Page) -> Bool {
   gain_by_waiting(shop, later => profit(later, page)) > 0
 }
 
+// What the best of the turns ahead would add to something, which is less than nothing for a page
+// that's about to be late. The last turn has none ahead, and so no gain.
 fn gain_by_waiting(shop: Shop, value: fn(Shop) -> Int) -> Int {
-  var next = copy shop
-  next.end_turn()
-  best_in_time(next, value) - value(shop)
+  best_later = shop.look_ahead(value).max() else return 0
+  best_later - value(shop)
 }
 
 fn print_what_pays(game: Game) -> Move {

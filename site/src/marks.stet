@@ -1,6 +1,5 @@
 // What there is to say about each symbol of a page: what prints it, or why nothing can yet.
 import ./book { Mold, Page }
-import ./schedule { turns_tied_up }
 import ./shop { PieceId, Shop }
 import ./symbols { Symbol }
 
@@ -25,14 +24,8 @@ pub fn of_piece(shop: Shop, id: PieceId) -> Mark {
 
 fn mark_at(shop: Shop, page: Page, at: Size) -> Mark {
   if shop.piece_for(page, at) is some(id) { return of_piece(shop, id) }
-  var later = copy shop
-  for turns in 1..=turns_tied_up {
-    if not shop.has_time_for(turns) { break }
-    later.end_turn()
-    if later.piece_for(page, at) is not none { return :tied_up(turns) }
-  }
-
-  :lacking
+  has_piece = shop.look_ahead(later => later.piece_for(page, at) is not none)
+  if has_piece.find(true) is some(index) { :tied_up(index + 1) } else { :lacking }
 }
 
 // A page's state in a few words. The wait assumes that nothing else is printed meanwhile.
@@ -55,15 +48,11 @@ pub fn seal_by(shop: Shop, page: Page, due: Int) -> Seal {
   claim if result is :coming(turns) { 1 <= turns <= 2 and shop.turn + turns <= due }
   claim (result == :ready) == (shop.bronze_gaps(page) == 0)
 
-  if shop.bronze_gaps(page) == 0 { return :ready }
-  var later = copy shop
-  for turns in 1..=turns_tied_up {
-    if shop.turn + turns > due { break }
-    later.end_turn()
-    if later.bronze_gaps(page) == 0 { return :coming(turns) }
-  }
-
-  :needs(later.bronze_gaps(page))
+  gaps = shop.bronze_gaps(page)
+  if gaps == 0 { return :ready }
+  later_gaps = shop.look_ahead(later => later.bronze_gaps(page), until: due)
+  if later_gaps.find(0) is some(index) { return :coming(index + 1) }
+  :needs(later_gaps.last() else gaps)
 }
 
 // When a page is due and how it stands for its seal, or none in an ordinary game.

@@ -290,6 +290,19 @@ pub fn Shop.end_turn(edit self) {
   @turn += 1
 }
 
+// What `value` would be after waiting one turn, then two, as far as turn `until`. That's as long as
+// it takes for the last turn's type to come back, so a longer wait would bring nothing more.
+pub fn Shop.look_ahead<T: Owned>(self, value: fn(Shop) -> T, until: Int = last_turn) -> List<T> {
+  var later = copy self, values = List<T>()
+  for _ in 1..=turns_tied_up {
+    if later.turn >= until { break }
+    later.end_turn()
+    values.push(value(later))
+  }
+
+  values
+}
+
 // In any shop, a page's type is away for the next two turns, and on the third it's free until
 // another page is printed.
 pub proof fn type_returns_on_schedule(shop: Shop, index: Size, id: PieceId) {

@@ -39,6 +39,15 @@ test "wood is tied up and comes back like bronze, but is used last" {
   expect shop.free_pieces(:eye) == [1, 2, 0]
 }
 
+test "looking ahead goes as far as type takes to come back, and stops at the turn that it's given" {
+  var shop = Shop()
+  expect shop.look_ahead(later => later.turn) == [2, 3]
+  expect shop.look_ahead(later => later.turn, until: 2) == [2]
+  while shop.turn < 23 { shop.end_turn() }
+  expect shop.look_ahead(later => later.turn) == [24]
+  expect shop.look_ahead(later => later.turn, until: each(22, 23)).is_empty()
+}
+
 // Three symbols are few enough that generated pages compete for the same type.
 type Few = Int where 0 <= it <= 2
 type Line = List<Few> where it.size <= 5
