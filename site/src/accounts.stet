@@ -128,6 +128,8 @@ fn purse_after(shop: Shop, turn: Int) -> Int {
 
 pub fn mold_price(mold: book.Mold) -> Int { mold.symbols.size * bronze_price }
 
+pub fn wood_price(missing: [Symbol]) -> Int { missing.size * carving_price }
+
 pub fn pay_for(shop: Shop, pieces: [PieceId], grade: Grade) -> Int {
   pieces.count(id => shop.pieces[id].material == :bronze) * grade.rate
 }
@@ -140,6 +142,13 @@ pub fn page_pay(shop: Shop, page: book.Page) -> Int {
   binds_the_book = shop.prints.size + 1 == book.page_count
   pay = pay_for(shop, pieces.filter_map(id => id), shop.grade_for(page))
   pay + (if binds_the_book { binding_bonus } else { 0 })
+}
+
+// What a page would add to the purse if it were printed now, after paying for its wood.
+pub fn page_profit(shop: Shop, page: book.Page) -> Int {
+  claim result == pay_due(shop, page) - 4 * shop.missing(page).size
+
+  page_pay(shop, page) - wood_price(shop.missing(page))
 }
 
 pub spec fn pay_due(shop: Shop, page: book.Page) -> Int {

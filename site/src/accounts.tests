@@ -11,6 +11,7 @@ test "bronze costs 5 and is paid 3, while wood costs 4 and is paid nothing" {
   var shop = Shop()
   shop.cast(mold_of("moon moon"))
   expect purse(shop) == 140 and page_pay(shop, page_of("moon bell moon moon")) == 6
+  expect page_profit(shop, page_of("moon bell moon moon")) == 6 - 8
   print_and_rest(edit shop, "moon bell moon moon")
   expect purse(shop) == 140 - 8 + 6
 

@@ -1,6 +1,6 @@
 // What the advisor thinks a mold is worth, and how she would play. She knows only what the player
 // does.
-import ./accounts { bronze_price, carving_price }
+import ./accounts { bronze_price, carving_price, page_profit }
 import ./book { Mold, Page }
 import ./forecast { Forecast }
 import ./game { Game, Move }
@@ -85,7 +85,9 @@ fn desk_gain(game: Game, mold: Mold) -> Int {
   desk.map(page => best_profit(poured, page) - best_profit(game.shop, page)).max() else 0
 }
 
-fn best_profit(shop: Shop, page: Page) -> Int { best_in_time(shop, later => profit(later, page)) }
+fn best_profit(shop: Shop, page: Page) -> Int {
+  best_in_time(shop, later => page_profit(later, page))
+}
 
 fn best_pay(shop: Shop, pages: [Page]) -> Int {
   pages.map(page => best_in_time(shop, later => accounts.page_pay(later, page))).max() else 0
@@ -110,7 +112,7 @@ pub fn best_mold(game: Game) -> Int? {
 fn is_repaid_at_once(game: Game, mold: Mold) -> Bool {
   var poured = copy game.shop
   poured.cast(mold)
-  game.desk().any(page => profit(poured, page) >= accounts.mold_price(mold))
+  game.desk().any(page => page_profit(poured, page) >= accounts.mold_price(mold))
 }
 
 // While an ordinary book can be finished, she prints the page that loses least to wood, and spends
@@ -166,8 +168,7 @@ pub proof fn a_last_page_is_not_hurried(game: Game, number: Int, later: Shop) {
 }
 
 fn loss_to_wood(game: Game, page: Page) -> Int {
-  unpaid = page.symbols.size * Grade.ordinary.rate - accounts.page_pay(game.shop, page)
-  unpaid + game.shop.missing(page).size * carving_price
+  page.symbols.size * Grade.ordinary.rate - page_profit(game.shop, page)
 }
 
 // In a commission, she takes the page whose pay would gain least by waiting. So one that's about to
@@ -197,10 +198,12 @@ spec fn is_after_waiting(later: Shop, shop: Shop) -> Bool {
 
 fn pays_to_wait(shop: Shop, page: Page) -> Bool {
   claim every later: Shop {
-    if is_after_waiting(later, shop) and profit(later, page) > profit(shop, page) { result }
+    if is_after_waiting(later, shop) and page_profit(later, page) > page_profit(shop, page) {
+      result
+    }
   }
 
-  gain_by_waiting(shop, later => profit(later, page)) > 0
+  gain_by_waiting(shop, later => page_profit(later, page)) > 0
 }
 
 // What the best of the turns ahead would add to something, which is less than nothing for a page
@@ -212,18 +215,14 @@ fn gain_by_waiting(shop: Shop, value: fn(Shop) -> Int) -> Int {
 
 fn print_what_pays(game: Game) -> Move {
   desk = game.desk()
-  page = desk.max_by(waiting => profit(game.shop, waiting)) else return :wait
+  page = desk.max_by(waiting => page_profit(game.shop, waiting)) else return :wait
   if is_seal_coming(game.shop, page) { return :wait }
   if game.shop.can_print(page) { return :print(page.number) }
-  if profit(game.shop, page) >= 0 { :carve(page.number) } else { :wait }
+  if page_profit(game.shop, page) >= 0 { :carve(page.number) } else { :wait }
 }
 
 fn is_seal_coming(shop: Shop, page: Page) -> Bool {
   shop.due_turn(page) is some(due) and marks.seal_by(shop, page, due) is :coming(_)
-}
-
-fn profit(shop: Shop, page: Page) -> Int {
-  accounts.page_pay(shop, page) - shop.missing(page).size * carving_price
 }
 
 // The game as it would end if she took it over.

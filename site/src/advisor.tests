@@ -401,7 +401,7 @@ test "in a commission that can't be finished, she still waits for her best page'
     commission_of(["bell", "eye", "eye", page] + List.filled(11, "eye"), mold: page, stock: 1)
   wait_until(edit game, 20)
   play_all(edit game, [:print(1), :wait])
-  expect profit(game.shop, game.desk()[2]) == 5 and next_move(game) == :wait
+  expect page_profit(game.shop, game.desk()[2]) == 5 and next_move(game) == :wait
   expect game.play(:wait) and next_move(game) == :print(4)
 }
 

@@ -42,8 +42,9 @@ fn lit_places(page: Page) -> List<Bool> { page.symbols.map(symbol => pointing.is
 
 view WaitingPage(page: Page) {
   live page_marks = marks.of_waiting(session.game.shop, page)
-  live short = session.game.shop.missing(page).size
-  live cost = @short * accounts.carving_price
+  live missing = session.game.shop.missing(page)
+  live short = @missing.size
+  live cost = accounts.wood_price(@missing)
   live pay = accounts.page_pay(session.game.shop, page)
   live move: Move = if @short == 0 { :print(page.number) } else { :carve(page.number) }
 
