@@ -139,7 +139,7 @@ pub fn next_move(game: Game) -> Move {
   page = desk.min_by(waiting => loss_to_wood(game, waiting)) else return :wait
   if game.pages_left() == 1 and pays_to_wait(game.shop, page) { return :wait }
   if game.shop.can_print(page) { return :print(page.number) }
-  if game.printing_turns_left() > game.pages_left() { :wait } else { :carve(page.number) }
+  if game.pace() is :turns_to_spare(_) { :wait } else { :carve(page.number) }
 }
 
 // If she pours on turn 24, a page then pays for both the mold and any wood that it still needs.
@@ -182,7 +182,7 @@ fn mind_seals(game: Game) -> Move {
     (gain, shop.grade_for(it) != :sealed)
   }) else return :wait
 
-  has_spare_turn = game.printing_turns_left() > game.pages_left()
+  has_spare_turn = game.pace() is :turns_to_spare(_)
   if has_spare_turn and pays_to_wait(shop, page) { return :wait }
   if shop.can_print(page) { :print(page.number) } else { :carve(page.number) }
 }

@@ -41,7 +41,7 @@ fn advice(game: Game) -> Text {
       mold = symbols.describe(game.offer()[index].symbols)
       "I'd pour {mold}. My tags show the profit I expect{basis(game.shop.kind, game.can_be_finished())}."
     }
-    :carve(number) if game.printing_turns_left() > game.pages_left() =>
+    :carve(number) if game.pace() is :turns_to_spare(_) =>
       "It would gain nothing by waiting for type, so I'd carve for page {number}."
     :carve(number) if game.can_be_finished() =>
       "There's no turn to spare, so I'd carve for page {number}."

@@ -60,7 +60,21 @@ pub fn Game.pages_left(self) -> Int { @book.pages.size - @shop.prints.size }
 // The turns on which a page could still be printed, including this one.
 pub fn Game.printing_turns_left(self) -> Int { last_turn - max(@shop.turn - 1, stocking_turns) }
 
-pub fn Game.can_be_finished(self) -> Bool { @pages_left() <= @printing_turns_left() }
+// How the turns that are left compare with the pages, each of which takes one.
+pub type Pace = turns_to_spare(Int) | none_to_spare | too_few_turns
+
+pub fn Game.pace(self) -> Pace {
+  spare = @printing_turns_left() - @pages_left()
+  if spare > 0 {
+    :turns_to_spare(spare)
+  } else if spare == 0 {
+    :none_to_spare
+  } else {
+    :too_few_turns
+  }
+}
+
+pub fn Game.can_be_finished(self) -> Bool { @pace() != :too_few_turns }
 
 pub fn Game.is_over(self) -> Bool {
   claim result == (@shop.prints.size >= @book.pages.size or @shop.turn > 24)

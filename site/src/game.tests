@@ -133,6 +133,18 @@ test "the foundry takes the last coin but gives no credit, and the carver does" 
   expect game.play(:print(1)) and game.is_over()
 }
 
+test "five pages have turns to spare until turn 20, and can't be finished after it" {
+  (turn, pace) = each(
+    (1, Pace.turns_to_spare(13)),
+    (19, Pace.turns_to_spare(1)),
+    (20, Pace.none_to_spare),
+    (21, Pace.too_few_turns),
+  )
+  var game = small_game()
+  wait_until(edit game, turn)
+  expect game.pace() == pace and game.can_be_finished() == (turn <= 20)
+}
+
 test "turn 24 is the last" {
   var game = small_game()
   expect game.printing_turns_left() == 18

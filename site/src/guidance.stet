@@ -24,12 +24,10 @@ fn prompt(game: Game) -> Text {
 
   (pages, turns) = (game.pages_left(), game.printing_turns_left())
   work = "{pages.with_noun("page", "pages")} to print in {turns.with_noun("turn", "turns")}"
-  if turns > pages {
-    "{work}, so you have {turns - pages} to spare."
-  } else if turns == pages {
-    "{work}. Wait now, and the book won't be finished."
-  } else {
-    "{work}. The book can't be finished, so print what pays."
+  match game.pace() {
+    :turns_to_spare(spare) => "{work}, so you have {spare} to spare."
+    :none_to_spare => "{work}. Wait now, and the book won't be finished."
+    :too_few_turns => "{work}. The book can't be finished, so print what pays."
   }
 }
 
