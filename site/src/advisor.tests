@@ -1,25 +1,20 @@
 import ./book { Book, BookNumber }
 import ./helpers {
-  book_of, careless_moves, is_near, mold_of, page_of, play_all, purse_after_printing, wait_until,
+  Few, best_by_waiting, careless_game, careless_moves, carve_and_print, eyes, game_with, is_near,
+  mold_of, names_of, page_of, play_all, purse_after_printing, wait_until,
 }
 import ./playing { old_moves }
 import ./terms { Kind }
 
-fn at_first_page(pages: [Str]) -> Game {
-  var game = Game(book_of("moon", pages, mold: "moon"))
-  wait_until(edit game, 7)
-  game
-}
-
 test "with the whole book on the desk, a piece gains 3 + 4 - 5 if it's needed, and else loses 5" {
-  game = at_first_page(["moon moon", "bell"])
+  game = game_with(["moon moon", "bell"])
   expect appraise(game, mold_of("moon moon bell")) == 6
   expect appraise(game, mold_of("moon moon moon")) == -1
   expect appraise(game, mold_of("eye")) == -5
 }
 
 test "bronze saves no carving where there's wood already" {
-  var game = at_first_page(["moon"])
+  var game = game_with(["moon"])
   expect next_move(game) == :cast(0)
   play_all(edit game, [:carve(1)])
   expect appraise(game, mold_of("moon")) == -2 and next_move(game) == :print(1)
@@ -27,29 +22,27 @@ test "bronze saves no carving where there's wood already" {
 
 test "type that's tied up doesn't count toward a page on the desk, unless it's the last" {
   (pages, tag) = each((["moon", "moon", "bell"].list(), 2), (["moon", "moon"].list(), -5))
-  var game = at_first_page(pages)
+  var game = game_with(pages)
   play_all(edit game, [:cast(0), :print(1)])
   expect appraise(game, mold_of("moon")) == tag
 }
 
 test "an unseen symbol is worth something while there are pages to come" {
-  game = Game(book_of("moon", ["moon"], mold: "moon"))
+  game = game_with(["moon"], turn: 1)
 
   // One sighting and twelve halves give Eye a chance of 1 in 14, of saving 7 coins.
   expect is_near(piece_gain(game, Forecast(game.seen_pages()), :eye, 1), 0.5 - 5.0)
 }
 
 test "on the last turn, she counts on only the one page that there's time for" {
-  var game = at_first_page(List.filled(15, "moon"))
-  wait_until(edit game, 24)
+  game = game_with(List.filled(15, "moon"), turn: 24)
   expect appraise(game, mold_of("moon moon")) == 3 - 10
 }
 
 test "she pours for a gain of one coin, but not for none" {
   (page, spares, gain) =
     each(("moon moon moon", "eye", 1), ("moon moon moon moon moon", "eye eye", 0))
-  var game = Game(book_of("moon", [page], mold: "{page} {spares}"))
-  wait_until(edit game, 7)
+  game = game_with([page], mold: "{page} {spares}")
   expect appraise(game, game.offer()[0]) == gain
   expect (next_move(game) == :cast(0)) == (gain == 1)
 }
@@ -68,8 +61,7 @@ test "her advice can be followed, however the game has been played" (
 }
 
 test "she waits while she has turns to spare, and then carves" {
-  var game = at_first_page(["bell bell", "eye"])
-  wait_until(edit game, 22)
+  var game = game_with(["bell bell", "eye"], turn: 22)
   expect next_move(game) == :wait
   wait_until(edit game, 23)
   expect next_move(game) == :carve(2)
@@ -118,11 +110,7 @@ test "on no turn of a game do later pages or later offers make a difference to h
 
 test "her appraisal counts the sample, every page that's been printed and the desk" {
   printed = each(0..=11)
-  var game = at_first_page(List.filled(15, "eye"))
-  for number in 1..=printed {
-    _ = game.play(:carve(number))
-    expect game.play(:print(number))
-  }
+  game = game_with(eyes(15 - printed), printed: eyes(printed), turn: 7 + printed)
 
   // She has seen one Moon, in the sample, and an Eye on each other page. A Moon would be paid 3 in
   // each run of up to three unread pages that needed it, and save one carving at most.
@@ -154,26 +142,17 @@ test "in the last three turns of an unfinished book, she does as well as waiting
 
   // A player who has done nothing lately may have anything from a full shop to an empty one.
   for turn in 22..=24 {
-    var game = Game(Book(number), kind)
-    for move in careless_moves(Book(number), seed, kind) {
-      if game.shop.turn < turn - idle_turns % 24 { _ = game.play(move) }
-    }
-
+    var game = careless_game(number, seed, kind, turn: turn - idle_turns % 24)
     if game.pages_left() <= 25 - turn { continue }
     wait_until(edit game, turn)
     hers = play_out(game).purse()
     expect hers >= game.purse()
-    for page in game.desk() {
-      var other = copy game
-      _ = other.play(:carve(page.number))
-      expect other.play(:print(page.number)) and hers >= other.purse()
-    }
+    for page in game.desk() { expect hers >= purse_after_printing(game, page.number) }
   }
 }
 
 test "wood that's tied up is no reason to pay for bronze that no page needs" {
-  var game = at_first_page(["eye", "bell"])
-  play_all(edit game, [:carve(1), :print(1)])
+  game = game_with(["bell"], printed: ["eye"], turn: 8)
   expect appraise(game, mold_of("eye")) == -5
 }
 
@@ -189,8 +168,7 @@ test "with one page left, a tag is exactly what its mold adds to that page on it
 
   for page in 1..=14 {
     _ = game.play(:cast(molds[5 + page] % 8))
-    _ = game.play(:carve(page))
-    expect game.play(:print(page))
+    carve_and_print(edit game, page)
   }
 
   for index, mold in game.offer() {
@@ -198,20 +176,6 @@ test "with one page left, a tag is exactly what its mold adds to that page on it
     if not poured.play(:cast(index)) { continue }
     expect appraise(game, mold) == best_by_waiting(poured, 15) - best_by_waiting(game, 15)
   }
-}
-
-// Turn 24, with just these pages left. The mold is the only offer, and was poured `stock` times.
-fn at_last_turn(pages: [Str], mold: Str, stock: Size = 0, kind: Kind = :ordinary) -> Game {
-  printed = 15 - pages.size
-  var game = Game(book_of("moon", List.filled(printed, "eye") + pages, mold), kind)
-  play_all(edit game, List.filled(stock, Move.cast(0)))
-  wait_until(edit game, 24 - printed)
-  for number in 1..=printed {
-    _ = game.play(:carve(number))
-    expect game.play(:print(number))
-  }
-
-  game
 }
 
 test "on turn 24 she pours and carves for a last page that breaks even, and for no worse" {
@@ -223,17 +187,12 @@ test "on turn 24 she pours and carves for a last page that breaks even, and for 
     (7, "moon moon", 4, Move.wait),
   )
   page = "moon ".repeat(moons)
-  game = at_last_turn([page], mold)
+  game = game_with([page], mold, printed: eyes(14), turn: 24)
   expect appraise(game, game.offer()[0]) == tag and next_move(game) == advice
   expect (best_mold(game) is not none) == (advice is :cast(_))
   ended = play_out(game)
   expect ended.purse() == game.purse() and ended.pages_left() == Int(advice == :wait)
 }
-
-// Three symbols are few enough that a mold is often of use to a page.
-type Few = Int where 0 <= it <= 2
-
-fn names_of(line: [Few]) -> Text { line.map(n => Symbol.all[n].name).join(" ") }
 
 test "from any point in turn 24, following her closes no lower than waiting" (
   line: [Few; 12],
@@ -246,8 +205,8 @@ test "from any point in turn 24, following her closes no lower than waiting" (
   for length in 6..=12 {
     (page, other) = (names_of(line[..length]), names_of(line[12 - length..]))
     for game in [
-      at_last_turn([page], mold, stock, kind),
-      at_last_turn([other, page], mold, stock, kind),
+      game_with([page], mold, stock, printed: eyes(14), turn: 24, kind: kind),
+      game_with([other, page], mold, stock, printed: eyes(13), turn: 24, kind: kind),
     ] {
       expect_no_loss(game)
       for move in [Move.cast(0), Move.carve(15)] {
@@ -312,27 +271,16 @@ test "her closing purses in books 1 to 200 add up to 53,501, and in commissions 
   expect List.filled_by(200, index => play_out(Game(Book(index + 1), kind)).purse()).sum() == total
 }
 
-// A commission on turn 7. The mold is the only offer, and was poured `stock` times.
-fn commission_of(pages: [Str], mold: Str, stock: Size) -> Game {
-  var game = Game(book_of("moon", pages, mold), :commission)
-  play_all(edit game, List.filled(stock, Move.cast(0)))
-  wait_until(edit game, 7)
-  game
-}
-
 test "a tag counts the seal that a mold would win, until the page is late" {
-  var game = commission_of(["moon moon moon bell"], mold: "moon", stock: 3)
-  wait_until(edit game, 10)
+  var game = game_with(["moon moon moon bell"], stock: 3, turn: 10, kind: :commission)
   expect appraise(game, mold_of("bell")) == 20 - 9 + 4 - 5
   wait_until(edit game, 11)
   expect appraise(game, mold_of("bell")) == 1 + 4 - 5
 }
 
 test "in a commission that can't be finished, a tag counts the seal but no carving" {
-  var game =
-    commission_of(List.filled(3, "eye") + ["moon moon bell", "eye"], mold: "moon", stock: 2)
-  wait_until(edit game, 23)
-  play_all(edit game, [:carve(1), :print(1)])
+  pages = ["eye", "eye", "moon moon bell", "eye"]
+  game = game_with(pages, stock: 2, printed: ["eye"], turn: 24, kind: :commission)
   expect appraise(game, mold_of("bell")) == 15 - 6 - 5
 }
 
@@ -341,8 +289,7 @@ test "she waits for a seal that's coming in time, and else carves before the pag
 
   // The page brings 20 sealed, 9 − 4 with wood and 4 late. Its mold is too dear to pour again.
   page = "moon moon moon bell"
-  var game = commission_of(["bell", page], mold: page, stock: 1)
-  wait_until(edit game, printed_on)
+  var game = game_with(["bell", page], mold: page, stock: 1, turn: printed_on, kind: :commission)
   play_all(edit game, [:print(1)])
   expect next_move(game) == advice
 }
@@ -355,21 +302,9 @@ test "she plays out a commission that runs out of time" {
 }
 
 test "she prints a page that's due now ahead of a better one that can wait" {
-  var game = commission_of(["eye", "moon", "bell", "moon moon moon"], mold: "moon", stock: 4)
-  wait_until(edit game, 9)
-  play_all(edit game, [:carve(1), :print(1)])
+  pages = ["moon", "bell", "moon moon moon"]
+  game = game_with(pages, stock: 4, printed: ["eye"], turn: 10, kind: :commission)
   expect game.shop.grade_for(game.desk()[2]) == :sealed and next_move(game) == :print(2)
-}
-
-// The most that the purse can come to, by printing a page now or after any wait.
-fn best_by_waiting(take game: Game, number: Int) -> Int {
-  var purses = List<Int>()
-  while not game.is_over() {
-    purses.push(purse_after_printing(game, number))
-    expect game.play(:wait)
-  }
-
-  purses.max() else panic("the game was over")
 }
 
 test "on a careless game's last page, her tags and her play match the best ending" (
@@ -397,20 +332,15 @@ test "from any point in a careless commission's turn 24, she closes no lower tha
 
 test "in a commission that can't be finished, she still waits for her best page's seal" {
   page = "moon moon moon bell"
-  var game =
-    commission_of(["bell", "eye", "eye", page] + List.filled(11, "eye"), mold: page, stock: 1)
-  wait_until(edit game, 20)
+  pages = ["bell", "eye", "eye", page] + eyes(11)
+  var game = game_with(pages, mold: page, stock: 1, turn: 20, kind: :commission)
   play_all(edit game, [:print(1), :wait])
   expect page_profit(game.shop, game.desk()[2]) == 5 and next_move(game) == :wait
   expect game.play(:wait) and next_move(game) == :print(4)
 }
 
 test "she doesn't carve for one page and then give it up, in the commission where she once did" {
-  var game = Game(Book(6), :commission)
-  for move in careless_moves(Book(6), 1292358149, :commission) {
-    if game.shop.turn < 11 { _ = game.play(move) }
-  }
-
+  var game = careless_game(6, seed: 1292358149, kind: :commission, turn: 11)
   wait_until(edit game, 22)
   expect play_out(game).purse() >= purse_after_printing(game, 2)
 }
@@ -435,41 +365,19 @@ test "while a commission can be finished, carving for her page doesn't turn her 
 }
 
 test "once a page's wood is paid for, a mold of its other symbols can be worth pouring" {
-  var game = Game(Book(18), :commission)
-  for move in careless_moves(Book(18), 14, :commission) {
-    if game.shop.turn < 17 { _ = game.play(move) }
-  }
-
+  var game = careless_game(18, seed: 14, kind: :commission, turn: 17)
   for move in [Move.carve(9), Move.cast(0), Move.print(9)] {
     expect next_move(game) == move and game.play(move)
   }
 }
 
 test "in a commission that can't be finished, she buys no seal for a page that she'd pass over" {
-  var game = Game(Book(6788), :commission)
-  for move in careless_moves(Book(6788), 10, :commission) {
-    if game.shop.turn < 21 { _ = game.play(move) }
-  }
+  var game = careless_game(6788, seed: 10, kind: :commission, turn: 21)
 
   // A mold would raise page 14 from 27 to 50 on its due turn, but page 15 pays 60.
   wait_until(edit game, 23)
   expect game.desk().map(page => accounts.page_pay(game.shop, page)) == [6, 27, 60]
   expect next_move(game) == :print(15)
-}
-
-// The first turn with one page left, which is 21 to 24. The mold is the only offer, and was poured
-// `stock` times. The three pages before are all `earlier`, so their type is tied up or in wood.
-fn at_last_page(earlier: Str, last: Str, mold: Str, stock: Size, turn: Int, kind: Kind) -> Game {
-  var game =
-    Game(book_of("moon", List.filled(11, "eye") + List.filled(3, earlier) + [last], mold), kind)
-  play_all(edit game, List.filled(stock, Move.cast(0)))
-  wait_until(edit game, turn - 14)
-  for number in 1..=14 {
-    _ = game.play(:carve(number))
-    expect game.play(:print(number))
-  }
-
-  game
 }
 
 fn expect_best_last_page(game: Game) {
@@ -490,8 +398,11 @@ test "with one page left, her tags count from its best turn, and she closes no l
   stock: Few,
 ) {
   (kind, turn) = (each(Kind.ordinary, Kind.commission), each(21..=24))
-  var game =
-    at_last_page(names_of(earlier), names_of(last), names_of(pieces), stock + 1, turn, kind)
+
+  // The three pages before the last are all `earlier`, so their type is tied up or in wood.
+  (earlier_page, last_page, mold) = (names_of(earlier), names_of(last), names_of(pieces))
+  printed = eyes(11) + List.filled(3, earlier_page[..])
+  var game = game_with([last_page], mold, stock + 1, printed, turn, kind)
   while not game.is_over() {
     expect_best_last_page(game)
     for move in [Move.cast(0), Move.carve(15)] {

@@ -1,7 +1,7 @@
 import test_tabs { BrowserTab, css, open_tab }
 import ./book { Book, BookNumber, Page }
 import ./helpers {
-  book_of, careless_moves, page_of, play_all, purse_after_printing, spell, wait_until,
+  careless_moves, game_with, hurry, page_of, play_all, purse_after_printing, spell, wait_until,
 }
 import ./journal { Journal }
 import ./playing {
@@ -134,15 +134,7 @@ test "in a book that can't be finished, she carves because it pays" with test_ta
 
 // Whether printing a page on every turn that has one binds the book.
 fn binds_if_hurried(take game: Game) -> Bool {
-  while not game.is_over() {
-    if game.desk().first() is some(page) {
-      _ = game.play(:carve(page.number))
-      expect game.play(:print(page.number))
-    } else {
-      expect game.play(:wait)
-    }
-  }
-
+  while not game.is_over() { hurry(edit game) }
   game.pages_left() == 0
 }
 
@@ -178,8 +170,7 @@ test "the reason that she gives is true, however the game has been played" (
 }
 
 test "she says that her tags count carving only while the book can be finished" {
-  var game = Game(book_of("moon", List.filled(15, "moon"), mold: "moon"))
-  wait_until(edit game, 10)
+  var game = game_with(List.filled(15, "moon"), turn: 10)
   expect advice(game)
     == "I'd pour 1 Moon. My tags show the profit I expect, counting carving saved."
   wait_until(edit game, 11)
@@ -187,8 +178,7 @@ test "she says that her tags count carving only while the book can be finished" 
 }
 
 test "in a commission, she says that her tags count seals and lateness too" {
-  var game = Game(book_of("moon", List.filled(15, "moon"), mold: "moon"), :commission)
-  wait_until(edit game, 10)
+  var game = game_with(List.filled(15, "moon"), turn: 10, kind: :commission)
   expect advice(game).ends_with("I expect, counting carving saved, seals and lateness.")
   wait_until(edit game, 11)
   expect advice(game).ends_with("I expect, counting seals and lateness.")

@@ -1,5 +1,7 @@
 import ./book { BookNumber }
-import ./helpers { book_of, careless_moves, play_all, wait_until }
+import ./helpers {
+  book_of, careless_game, careless_moves, carve_and_print, game_with, hurry, play_all, wait_until,
+}
 import ./terms { Grade }
 
 fn small_game() -> Game {
@@ -21,13 +23,7 @@ fn arrivals_if_hurried(take game: Game) -> Int {
   var arrivals = 0
   while not game.is_over() {
     before = game.desk()
-    if before.first() is some(page) {
-      _ = game.play(:carve(page.number))
-      expect game.play(:print(page.number))
-    } else {
-      expect game.play(:wait)
-    }
-
+    hurry(edit game)
     if not game.is_over() { arrivals += game.desk().count(page => not before.has(page)) }
   }
 
@@ -46,8 +42,7 @@ test "the pages to come are just those that the fastest printer would see arrive
 }
 
 test "a commission's page is due three turns after it arrives, and by turn 24" {
-  var game = Game(book_of("moon", List.filled(6, "moon"), mold: "moon moon moon"), :commission)
-  wait_until(edit game, 8)
+  var game = game_with(List.filled(6, "moon"), mold: "moon moon moon", turn: 8, kind: :commission)
   play_all(edit game, [:cast(0), :print(2), :wait])
   expect game.desk().map(page => game.shop.due_turn(page) else 0) == [10, 10, 12]
   expect game.desk().all(page => not game.shop.is_late(page))
@@ -68,21 +63,15 @@ test "a commission pays 5 for a seal, 3 on time with wood and 1 when late, and n
     ("moon bell moon", 11, 2),
     ("bell", 7, 0),
   )
-  var game = Game(book_of("moon", [page], mold: "moon moon"), :commission)
-  play_all(edit game, [:cast(0)])
-  wait_until(edit game, turn)
+  var game = game_with([page], mold: "moon moon", stock: 1, turn: turn, kind: :commission)
   _ = game.play(:carve(1))
   before = game.purse()
   expect game.play(:print(1)) and game.purse() == before + pay
 }
 
 test "careless commissions have pages of all three grades" {
-  grades = List.filled_by(20, seed => seed).flat_map(seed => {
-    var game = Game(Book(1377), :commission)
-    for move in careless_moves(Book(1377), u32(seed), :commission) { _ = game.play(move) }
-    game.shop.prints.map(print => print.grade)
-  })
-
+  games = List.filled_by(20, seed => careless_game(1377, u32(seed), :commission))
+  grades = games.flat_map(game => game.shop.prints.map(print => print.grade))
   expect [Grade.sealed, :with_wood, :late].all(grade => grades.count(it => it == grade) >= 10)
 }
 
@@ -105,12 +94,7 @@ test "the pages seen are the sample and all that have been on the desk, all thro
 }
 
 test "careless games reach both endings, and some go into debt" {
-  games = List.filled_by(20, seed => {
-    var game = Game(Book(1377))
-    for move in careless_moves(Book(1377), u32(seed)) { _ = game.play(move) }
-    game
-  })
-
+  games = List.filled_by(20, seed => careless_game(1377, u32(seed)))
   expect 5 <= games.count(game => game.pages_left() == 0) <= 15
   expect games.any(game => accounts.history(game.shop).any(purse => purse < 0))
 }
@@ -159,9 +143,8 @@ test "the purchases' profits account for every coin" (number: BookNumber, choice
   for choice in choices {
     _ = game.play(:cast(choice % 5))
     desk = game.desk()
-    if desk.get(choice % 3) is some(page) {
-      _ = game.play(:carve(page.number))
-      expect game.is_over() or game.play(:print(page.number))
+    if desk.get(choice % 3) is some(page) and not game.is_over() {
+      carve_and_print(edit game, page.number)
     }
   }
 

@@ -1,5 +1,6 @@
+// Books, games and steps for the tests of the rules.
 import random { Rng }
-import ./book { Book, Mold, Page }
+import ./book { Book, BookNumber, Mold, Page }
 import ./game { Game, Move }
 import ./symbols { Symbol }
 import ./terms { Kind }
@@ -12,6 +13,11 @@ pub fn spell(names: Str) -> List<Symbol> {
 pub fn page_of(names: Str, number: Int = 1) -> Page { Page { number, symbols: spell(names) } }
 
 pub fn mold_of(names: Str) -> Mold { Mold { symbols: spell(names) } }
+
+// Three symbols are few enough that generated pages and molds compete for the same type.
+pub type Few = Int where 0 <= it <= 2
+
+pub fn names_of(line: [Few]) -> Text { line.map(n => Symbol.all[n].name).join(" ") }
 
 // A book with one sample page, in which the same mold is the only offer on every turn.
 pub fn book_of(sample: Str, pages: [Str], mold: Str) -> Book {
@@ -30,10 +36,56 @@ pub fn wait_until(edit game: Game, turn: Int) {
   while game.shop.turn < turn { expect game.play(:wait) }
 }
 
-pub fn purse_after_printing(take game: Game, number: Int) -> Int {
+// Carves anything that a page lacks, and prints it.
+pub fn carve_and_print(edit game: Game, number: Int) {
   _ = game.play(:carve(number))
   expect game.play(:print(number))
+}
+
+// Plays a turn as the fastest printer would, who waits only if the desk is empty.
+pub fn hurry(edit game: Game) {
+  desk = game.desk()
+  if desk.first() is some(page) {
+    carve_and_print(edit game, page.number)
+  } else {
+    expect game.play(:wait)
+  }
+}
+
+// Pages to fill out a book with.
+pub fn eyes(count: Size) -> List<Str> { List.filled(count, "eye") }
+
+// A game with these pages left to print, at the start of a turn. The mold is the only offer, and was
+// poured `stock` times. Any `printed` pages come first in the book, and took the turns just before.
+pub fn game_with(
+  pages: [Str],
+  mold: Str = "moon",
+  stock: Size = 0,
+  printed: [Str] = [],
+  turn: Int = 7,
+  kind: Kind = :ordinary,
+) -> Game {
+  var game = Game(book_of("moon", printed + pages, mold), kind)
+  play_all(edit game, List.filled(stock, Move.cast(0)))
+  wait_until(edit game, turn - printed.size)
+  for number in 1..=printed.size { carve_and_print(edit game, number) }
+  game
+}
+
+pub fn purse_after_printing(take game: Game, number: Int) -> Int {
+  carve_and_print(edit game, number)
   game.purse()
+}
+
+// The most that the purse can come to, by printing a page now or after any wait.
+pub fn best_by_waiting(take game: Game, number: Int) -> Int {
+  var purses = List<Int>()
+  while not game.is_over() {
+    purses.push(purse_after_printing(game, number))
+    expect game.play(:wait)
+  }
+
+  purses.max() else panic("the game was over")
 }
 
 // The moves that a careless player tries in a whole game, including those that are refused. Games
@@ -47,6 +99,16 @@ pub fn careless_moves(book: Book, seed: u32, kind: Kind = :ordinary) -> List<Mov
   }
 
   moves
+}
+
+// A careless player's game at the start of a turn, or else at its end.
+pub fn careless_game(number: BookNumber, seed: u32, kind: Kind = :ordinary, turn: Int = 25) -> Game {
+  var game = Game(Book(number), kind)
+  for move in careless_moves(Book(number), seed, kind) {
+    if game.shop.turn < turn { _ = game.play(move) }
+  }
+
+  game
 }
 
 fn careless_move(game: Game, edit rng: Rng) -> Move {

@@ -1,6 +1,6 @@
 import ./book { Book, BookNumber }
 import ./game { Game }
-import ./helpers { careless_moves, mold_of, page_of }
+import ./helpers { careless_moves, carve_and_print, mold_of, page_of }
 import ./terms { Kind }
 
 expect summary([:bronze, :wood]) == "Ready"
@@ -45,8 +45,7 @@ fn tried_deadline(take game: Game, page: Page) -> Text {
   var waits_to_seal = List<Int>(), last_on_time: (Int, Int)? = none
   while not game.is_over() {
     var printed = copy game
-    _ = printed.play(:carve(page.number))
-    expect printed.play(:print(page.number))
+    carve_and_print(edit printed, page.number)
     print = printed.shop.prints[game.shop.prints.size]
     if print.grade == :late { break }
     if print.grade == :sealed { waits_to_seal.push(print.turn - start) }

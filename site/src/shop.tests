@@ -1,4 +1,4 @@
-import ./helpers { mold_of, page_of, spell }
+import ./helpers { Few, mold_of, page_of, spell }
 
 fn shop_with(names: Str) -> Shop {
   var shop = Shop()
@@ -48,8 +48,6 @@ test "looking ahead goes as far as type takes to come back, and stops at the tur
   expect shop.look_ahead(later => later.turn, until: each(22, 23)).is_empty()
 }
 
-// Three symbols are few enough that generated pages compete for the same type.
-type Few = Int where 0 <= it <= 2
 type Line = List<Few> where it.size <= 5
 type Step = cast(Line) | carve(Line) | print(Line) | carve_and_print(Line) | end_turn
 
