@@ -1,43 +1,10 @@
 import ./book { Book, BookNumber }
 import ./helpers {
-  Few, best_by_waiting, careless_game, careless_moves, carve_and_print, eyes, game_with, is_near,
-  mold_of, names_of, page_of, play_all, purse_after_printing, wait_until,
+  Few, best_by_waiting, careless_game, careless_moves, carve_and_print, eyes, game_with, mold_of,
+  names_of, page_of, play_all, purse_after_printing, wait_until,
 }
 import ./playing { old_moves }
 import ./terms { Kind }
-
-test "with the whole book on the desk, a piece gains 3 + 4 - 5 if it's needed, and else loses 5" {
-  game = game_with(["moon moon", "bell"])
-  expect appraise(game, mold_of("moon moon bell")) == 6
-  expect appraise(game, mold_of("moon moon moon")) == -1
-  expect appraise(game, mold_of("eye")) == -5
-}
-
-test "bronze saves no carving where there's wood already" {
-  var game = game_with(["moon"])
-  expect next_move(game) == :cast(0)
-  play_all(edit game, [:carve(1)])
-  expect appraise(game, mold_of("moon")) == -2 and next_move(game) == :print(1)
-}
-
-test "type that's tied up doesn't count toward a page on the desk, unless it's the last" {
-  (pages, tag) = each((["moon", "moon", "bell"].list(), 2), (["moon", "moon"].list(), -5))
-  var game = game_with(pages)
-  play_all(edit game, [:cast(0), :print(1)])
-  expect appraise(game, mold_of("moon")) == tag
-}
-
-test "an unseen symbol is worth something while there are pages to come" {
-  game = game_with(["moon"], turn: 1)
-
-  // One sighting and twelve halves give Eye a chance of 1 in 14, of saving 7 coins.
-  expect is_near(piece_gain(game, Forecast(game.seen_pages()), :eye, 1), 0.5 - 5.0)
-}
-
-test "on the last turn, she counts on only the one page that there's time for" {
-  game = game_with(List.filled(15, "moon"), turn: 24)
-  expect appraise(game, mold_of("moon moon")) == 3 - 10
-}
 
 test "she pours for a gain of one coin, but not for none" {
   (page, spares, gain) =
@@ -108,19 +75,6 @@ test "on no turn of a game do later pages or later offers make a difference to h
   }
 }
 
-test "her appraisal counts the sample, every page that's been printed and the desk" {
-  printed = each(0..=11)
-  game = game_with(eyes(15 - printed), printed: eyes(printed), turn: 7 + printed)
-
-  // She has seen one Moon, in the sample, and an Eye on each other page. A Moon would be paid 3 in
-  // each run of up to three unread pages that needed it, and save one carving at most.
-  share = 1.5 / F64(1 + printed + 3 + 6)
-  unread = F64(12 - printed)
-  run = min(unread, 3.0)
-  uses = (1.0 - (1.0 - share).pow(run)) * unread / run
-  expect F64(appraise(game, mold_of("moon"))) == (3.0 * uses + 4.0 * min(uses, 1.0) - 5.0).round()
-}
-
 test "she finishes each book, and makes a good profit on average" {
   games = List.filled_by(20, index => play_out(Game(Book(index + 1))))
   expect games.all(game => game.pages_left() == 0)
@@ -149,11 +103,6 @@ test "in the last three turns of an unfinished book, she does as well as waiting
     expect hers >= game.purse()
     for page in game.desk() { expect hers >= purse_after_printing(game, page.number) }
   }
-}
-
-test "wood that's tied up is no reason to pay for bronze that no page needs" {
-  game = game_with(["bell"], printed: ["eye"], turn: 8)
-  expect appraise(game, mold_of("eye")) == -5
 }
 
 test "with one page left, a tag is exactly what its mold adds to that page on its best turn" (
@@ -269,19 +218,6 @@ test "her closing purses in books 1 to 200 add up to 53,501, and in commissions 
   set_time_limit(120s)
   (kind, total) = each((Kind.ordinary, 53_501), (Kind.commission, 80_174))
   expect List.filled_by(200, index => play_out(Game(Book(index + 1), kind)).purse()).sum() == total
-}
-
-test "a tag counts the seal that a mold would win, until the page is late" {
-  var game = game_with(["moon moon moon bell"], stock: 3, turn: 10, kind: :commission)
-  expect appraise(game, mold_of("bell")) == 20 - 9 + 4 - 5
-  wait_until(edit game, 11)
-  expect appraise(game, mold_of("bell")) == 1 + 4 - 5
-}
-
-test "in a commission that can't be finished, a tag counts the seal but no carving" {
-  pages = ["eye", "eye", "moon moon bell", "eye"]
-  game = game_with(pages, stock: 2, printed: ["eye"], turn: 24, kind: :commission)
-  expect appraise(game, mold_of("bell")) == 15 - 6 - 5
 }
 
 test "she waits for a seal that's coming in time, and else carves before the page is late" {

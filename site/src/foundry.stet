@@ -1,6 +1,7 @@
 // This turn's offer of molds.
 import ./accounts
 import ./advisor
+import ./appraisal { appraise }
 import ./book { Mold, Page }
 import ./casting { Casting }
 import ./counsel
@@ -82,6 +83,6 @@ view Appraisal(index: Int, mold: Mold) {
     id="appraisal-{index + 1}"
     class.best={advisor.best_mold(session.game) == index}
   >
-    {wording.signed(advisor.appraise(session.game, mold))}
+    {wording.signed(appraise(session.game, mold))}
   </span>
 }
