@@ -292,8 +292,7 @@ test "while a commission can be finished, carving for her page doesn't turn her 
       expect carved.play(:carve(page))
 
       // She may pour first, as in the next test.
-      pick = if best_mold(carved) is none { next_move(carved) } else { mind_seals(carved) }
-      expect pick == :print(page)
+      expect advise_on_desk(carved) == :print(page)
     }
 
     _ = game.play(move)

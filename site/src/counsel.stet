@@ -1,5 +1,5 @@
 // The advisor in person: what she has read, and her opinion of the molds if she's asked for it.
-import ./advisor
+import ./advisor { Reason }
 import ./forecast { Forecast }
 import ./game { Game }
 import ./session
@@ -36,19 +36,21 @@ fn reading(forecast: Forecast) -> Text {
 }
 
 fn advice(game: Game) -> Text {
-  match advisor.next_move(game) {
-    :cast(index) => {
+  match advisor.advise(game) {
+    :pour(index) => {
       mold = symbols.describe(game.offer()[index].symbols)
       "I'd pour {mold}. My tags show the profit I expect{basis(game.shop.kind, game.can_be_finished())}."
     }
-    :carve(number) if game.pace() is :turns_to_spare(_) =>
-      "It would gain nothing by waiting for type, so I'd carve for page {number}."
-    :carve(number) if game.can_be_finished() =>
-      "There's no turn to spare, so I'd carve for page {number}."
-    :carve(number) => "It would pay for its wood, so I'd carve for page {number}."
+    :carve(number, reason) => "{words(reason)}, so I'd carve for page {number}."
     :print(number) => "I'd print page {number}."
     :wait => "I'd spend nothing more, and wait a turn."
   }
+}
+
+table words(reason: Reason) -> Str {
+  :not_worth_waiting => "It would gain nothing by waiting for type"
+  :no_turn_to_spare  => "There's no turn to spare"
+  :pays_its_way      => "It would pay for its wood"
 }
 
 table basis(kind: Kind, can_be_finished: Bool) -> Str {

@@ -55,8 +55,9 @@ pub fn hurry(edit game: Game) {
 // Pages to fill out a book with.
 pub fn eyes(count: Size) -> List<Str> { List.filled(count, "eye") }
 
-// A game with these pages left to print, at the start of a turn. The mold is the only offer, and was
-// poured `stock` times. Any `printed` pages come first in the book, and took the turns just before.
+// A game with these pages left to print, at the start of a turn. The mold is the only offer, and
+// was poured `stock` times. Any `printed` pages come first in the book, and took the turns just
+// before.
 pub fn game_with(
   pages: [Str],
   mold: Str = "moon",
@@ -102,7 +103,12 @@ pub fn careless_moves(book: Book, seed: u32, kind: Kind = :ordinary) -> List<Mov
 }
 
 // A careless player's game at the start of a turn, or else at its end.
-pub fn careless_game(number: BookNumber, seed: u32, kind: Kind = :ordinary, turn: Int = 25) -> Game {
+pub fn careless_game(
+  number: BookNumber,
+  seed: u32,
+  kind: Kind = :ordinary,
+  turn: Int = 25,
+) -> Game {
   var game = Game(Book(number), kind)
   for move in careless_moves(Book(number), seed, kind) {
     if game.shop.turn < turn { _ = game.play(move) }
