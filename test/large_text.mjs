@@ -17,8 +17,9 @@ const screens = [
 const verbs = { c: "cast", w: "carve", p: "print" };
 const moves = text => text.split(" ").map(word => word === "-" ? "wait" : { [verbs[word[0]]]: Number(word.slice(1)) });
 
-const advised = moves("c3 c3 c1 c1 c2 c3 c3 p1 c2 p3 c3 - p5 c0 - c1 p2 p7 p8 p9 p4 - c1 w10 p10 p11 w13 p13 p12 p15 w6 p6 c0 p14");
-const in_debt = moves("c3 c3 c3 c3 c3 c3 " + Array.from({ length: 15 }, (_, at) => `w${at + 1} p${at + 1}`).join(" "));
+// The advisor's ordinary game, with a comma after each turn.
+const her_turns = "c3, c3, c1, c1, c2, c3, c3 p1, c2 p3, c3 -, p5, c0 -, c1 p2, p7, p8, p9, p4, -, c1 w10 p10, p11, w13 p13, p12, p15, w6 p6, c0 p14".split(", ");
+const before_turn = turn => her_turns.slice(0, turn - 1).flatMap(moves);
 const [how_to_play, new_book] = [".tools :first-child", ".tools :last-child"];
 
 // Each has the moves of book 1377, and what's then clicked.
@@ -26,11 +27,11 @@ const scenes = {
   "turn 1": [[]],
   "stocked up": [moves("c0 c1 c2 c1 c2 c1")],
   "an empty shop": [moves("- - - - - - - - -")],
-  "type tied up": [advised.slice(0, 17)],
-  "turn 21": [advised.slice(0, 28)],
-  "the last mold": [advised.slice(0, 33)],
-  "an empty purse and a notice": [[...in_debt.slice(0, 14), { print: 16 }]],
-  "a bound book": [advised, "#purchase-1"],
+  "type tied up": [before_turn(13)],
+  "turn 21": [before_turn(21)],
+  "the last mold": [[...before_turn(24), { cast: 0 }]],
+  "an empty purse and a notice": [moves("c3 c3 c3 c3 c3 c3 w1 p1 w2 p2 w3 p3 w4 p4 p16")],
+  "a bound book": [her_turns.flatMap(moves), "#purchase-1"],
   "a bare shelf": [Array(24).fill("wait")],
   "the rules": [[], how_to_play],
   "a new book": [moves("c0"), new_book],

@@ -3,7 +3,7 @@ import ./helpers {
   Few, best_by_waiting, careless_game, careless_moves, carve_and_print, eyes, game_with, mold_of,
   names_of, page_of, play_all, purse_after_printing, wait_until,
 }
-import ./playing { old_moves }
+import ./saves { bound_book }
 import ./terms { Kind }
 
 test "she pours for a gain of one coin, but not for none" {
@@ -202,7 +202,7 @@ test "while the book can be finished, the page that she picks really loses least
 
 test "she plays the ordinary book 1377 just as she did before there were commissions" {
   var game = Game(Book(1377))
-  for move in old_moves() { expect next_move(game) == move and game.play(move) }
+  for move in bound_book().moves { expect next_move(game) == move and game.play(move) }
 }
 
 test "she averages at least 345 over the first 200 commissions, and binds all but one" {

@@ -1,8 +1,8 @@
 import test_tabs { BrowserTab, css, open_tab }
-import ./journal { Journal }
 import ./playing {
-  load, old_moves, open_commission, pour, press_page, stock_up, text_of, wait_turns,
+  load, open_commission, open_game, pour, press_page, stock_up, text_of, wait_turns,
 }
+import ./saves { bound_book, game_on_turn }
 
 with test_tabs
 
@@ -62,11 +62,11 @@ test "a commission's words fit a desktop and a phone" {
   wait_turns(tab, 6)
   expect text_of(tab, "#due-2") == "Due turn 10 · Seal needs 11 bronze"
   expect_shown_whole(tab, "#due-2", panel: "#page-2")
-  load(tab, Journal { book: 1377, kind: :commission, moves: old_moves() })
+  load(tab, bound_book(:commission))
   expect_shown_whole(tab, "#shelf-1 .seal", panel: "#shelf-1")
   expect_shown_whole(tab, "#shelf-2 span", panel: "#shelf-2")
   expect_shown_whole(tab, ".verdict dl", panel: ".verdict")
-  load(tab, Journal { book: 1377, moves: old_moves() })
+  load(tab, bound_book())
   expect_shown_whole(tab, ".verdict .row :last-child", panel: ".verdict")
 }
 
@@ -94,9 +94,9 @@ test "what's to come fits its compartment on a desktop and a phone" {
   tab.resize(width, height)
   expect_shown_whole(tab, ".type-case header p", panel: ".type-case")
 
-  // These are the longest words, on turns 21 and 22.
-  for (moves, name, words) in [(28, "crane", "almost none to come"), (29, "gate", "none to come")] {
-    load(tab, Journal { book: 1377, moves: old_moves()[..moves] })
+  // These are the longest words.
+  for (turn, name, words) in [(21, "crane", "almost none to come"), (22, "gate", "none to come")] {
+    load(tab, game_on_turn(turn))
     expect text_of(tab, "#case-{name} .demand :last-child") == words
     for part in [":first-child", ":last-child"] {
       expect_shown_whole(tab, "#case-{name} .demand {part}", panel: "#case-{name}")
@@ -125,7 +125,7 @@ test "clicking at random breaks nothing, early or late" {
 
 test "clicking at random breaks nothing in a commission" {
   set_time_limit(120s)
-  tab = open_commission(old_moves()[..17])
+  tab = open_game(game_on_turn(13, :commission))
   tab.click("Ask her advice")
   tab.run_random_steps(60)
 }

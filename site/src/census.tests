@@ -1,7 +1,7 @@
 import test_tabs { css, open_tab }
 import ./book { Book }
-import ./journal { Journal }
-import ./playing { load, old_moves, play_short_game, text_of }
+import ./playing { open_game, play_short_game, text_of }
+import ./saves { bound_book }
 
 expect entries(Game(Book(1377))).is_empty()
 
@@ -16,8 +16,7 @@ test "the census counts the whole book, printed or not" with test_tabs {
 }
 
 test "the census starts with the commonest symbol, and a heading sorts it" with test_tabs {
-  tab = open_tab("/")
-  load(tab, Journal { book: 1377, moves: old_moves() })
+  tab = open_game(bound_book())
   expect text_of(tab, ".census tbody tr:first-child td") == "Gate | 14.5% | 30.7% | 43 | 11 | 1"
   tab.click("Bronze")
   expect text_of(tab, ".census tbody tr:first-child td") == "Crane | 1.6% | 1.4% | 2 | 0 | 1"

@@ -2,9 +2,10 @@
 import test_tabs { BrowserTab, css, open_tab }
 import ./game { Move }
 import ./playing {
-  amount, follow_advice, old_moves, old_save, open_commission, pour, press_page, stock_up, text_of,
+  amount, follow_advice, load, open_commission, open_game, pour, press_page, stock_up, text_of,
   wait_turns,
 }
+import ./saves { after_waiting, bound_book, game_on_turn }
 
 with test_tabs
 
@@ -50,21 +51,21 @@ test "a page is on time on its due turn, and late on the next" {
 }
 
 test "a seal counts down to bronze that's back by the due turn" {
-  tab = open_commission(old_moves()[..10])
+  tab = open_game(game_on_turn(9, :commission))
   expect text_of(tab, "#turn, #due-5") == "Turn 9 of 24 | Due turn 12 · Seal in 2 turns"
   pour(tab, 4)
   expect text_of(tab, "#due-5") == "Due turn 12 · Seal in 1 turn"
 }
 
 test "bronze that's back after the due turn is no use to a seal" {
-  tab = open_commission(old_moves()[..17])
+  tab = open_game(game_on_turn(13, :commission))
   expect text_of(tab, "#turn, #page-6 p")
     == "Turn 13 of 24 | Page 6 Ready in 2 turns | Due turn 14 · Seal needs 2 bronze"
 }
 
 test "a page that arrives on turn 22 is due on turn 24" {
-  expect open_commission(old_moves()[..28]).count(css("#page-15")) == 0
-  tab = open_commission(old_moves()[..29])
+  expect open_game(game_on_turn(21, :commission)).count(css("#page-15")) == 0
+  tab = open_game(game_on_turn(22, :commission))
   expect text_of(tab, "#turn") == "Turn 22 of 24"
   expect text_of(tab, "#due-15").starts_with("Due turn 24 · ")
 }
@@ -74,7 +75,7 @@ fn pages_with(tab: BrowserTab, mark: Str) -> List<Int> {
 }
 
 test "the statement has a line for each grade, and the shelf shows and says each page's" {
-  tab = open_commission(old_moves())
+  tab = open_game(bound_book(:commission))
   expect tab.texts(css(".verdict dt"))[1..4] == ["Sealed (9)", "On time with wood (3)", "Late (3)"]
   expect text_of(tab, ".verdict dd") == "150 | +375 | +81 | +31 | −245 | −20 | +20 | 392"
   expect pages_with(tab, ".seal") == [1, 3, 5, 7, 8, 9, 11, 12, 15]
@@ -83,7 +84,7 @@ test "the statement has a line for each grade, and the shelf shows and says each
 }
 
 test "a purchase is credited with what its pages paid, and its circles still count them" {
-  tab = open_commission(old_moves())
+  tab = open_game(bound_book(:commission))
   expect text_of(tab, "#earned").starts_with("10 of 13 earned their metal,")
   expect text_of(tab, ".trees b")
     == "+70 | +51 | −8 | +12 | +62 | +6 | +20 | +28 | +2 | +5 | +6 | −8 | −4"
@@ -93,13 +94,13 @@ test "a purchase is credited with what its pages paid, and its circles still cou
     .ends_with("It cost 25 and earned 27, on pages 2, 5, 6, 8, 11 and 15.")
 
   ordinary = open_tab("/", browser: "friend")
-  ordinary.store(:local, "enough-type-game", old_save())
+  load(ordinary, bound_book())
   expect text_of(tab, ".trees text") == text_of(ordinary, ".trees text")
   expect ordinary.count(css(".shelf .sheet")) == 15 and ordinary.count(css(".seal, .late")) == 0
 }
 
 test "a commission of nothing but waiting has three empty lines" {
-  tab = open_commission(List.filled(24, Move.wait))
+  tab = open_game(after_waiting(24, kind: :commission))
   expect tab.texts(css(".verdict dt"))[1..4] == ["Sealed (0)", "On time with wood (0)", "Late (0)"]
   expect text_of(tab, ".verdict dd") == "150 | 0 | 0 | 0 | 0 | 0 | 0 | 150"
 }
@@ -134,7 +135,7 @@ test "the score to beat is what following her through the same commission brings
 }
 
 test "the chart closes where the purse does" {
-  tab = open_commission(old_moves())
+  tab = open_game(bound_book(:commission))
 
   // Her 438 coins are at the top, where y is 8, and 0 is at 118. So 392 is at 19.
   expect (tab.attribute(css("polyline.yours"), "points") else "").ends_with(" 342,19")

@@ -5,7 +5,8 @@ import ./helpers {
 }
 import ./journal { Journal }
 import ./playing {
-  amount, drawn, follow_advice, load, pour, press_page, stock_up, text_of, wait_turns,
+  amount, drawn, follow_advice, open_game, open_save, pour, press_page, stock_up, text_of,
+  wait_turns,
 }
 import ./symbols { Symbol }
 
@@ -79,8 +80,7 @@ test "she tags the molds only when she's asked, and until one is poured" with te
 }
 
 test "of two molds with the best tag, she chooses the first" with test_tabs {
-  tab = open_tab("/")
-  load(tab, Journal { book: 40 })
+  tab = open_game(Journal { book: 40 })
   tab.click("Ask her advice")
   expect text_of(tab, ".tag") == "+20 | +37 | +41 | +41"
   expect tab.count(css(".best")) == 1 and tab.count(css("#mold-3 .best")) == 1
@@ -101,8 +101,7 @@ test "her advice stays on for a new book, and is off after a reload" with test_t
 }
 
 test "on turn 24 she leaves a last page whose wood costs more than the bonus" with test_tabs {
-  tab = open_tab("/")
-  load(tab, Journal { book: 6 })
+  tab = open_game(Journal { book: 6 })
   for (idle_turns, pages) in [
     (6, [1, 2, 3, 6, 7, 8, 4].list()),
     (1, [10, 11, 12].list()),
@@ -202,8 +201,7 @@ fn open_last_page() -> BrowserTab {
     `{"print":1},{"print":7},{"print":9},{"cast":1},{"print":8},{"carve":11},{"print":11}`,
     `{"print":10},{"print":12},{"print":14},{"print":15},"wait"`,
   ]
-  tab = open_tab("/")
-  tab.store(:local, "enough-type-game", `{"book":9695,"moves":[` + moves.join(",") + `]}`)
+  tab = open_save(`{"book":9695,"moves":[` + moves.join(",") + `]}`)
   tab.click("Ask her advice")
   tab
 }

@@ -1,6 +1,6 @@
 import json
 import ./helpers { careless_moves }
-import ./playing { old_save }
+import ./saves { after_waiting, pinned_save }
 import ./shop { Shop }
 
 test "only this turn's moves can be taken back, and refused ones aren't kept" {
@@ -19,11 +19,7 @@ test "any list of moves can be replayed" (book: BookNumber, kind: Kind, moves: L
 }
 
 test "Undo takes back a move even if the save ends with refused ones" {
-  var journal = Journal {
-    book: 1377,
-    moves: List.filled(6, Move.wait) + [Move.cast(0), Move.cast(1)],
-  }
-
+  var journal = after_waiting(6, then: [:cast(0), :cast(1)])
   expect journal.replay().purse() == 140
   journal.take_back()
   expect journal.replay().purse() == 150
@@ -56,24 +52,12 @@ test "Undo steps back through a turn's purchases, and never past its start" (
 
 // If this fails, a change to the rules or the books has rewritten the games that people have saved.
 test "a game that was saved by an earlier version still plays out as it did" {
-  moves = [
-    `{"cast":3},{"cast":3},{"cast":1},{"cast":1},{"cast":2},{"cast":3},{"cast":3},{"print":1}`,
-    `{"cast":2},{"print":3},{"cast":3},"wait",{"print":5},{"cast":0},"wait",{"cast":1}`,
-    `{"print":2},{"print":7},{"print":8},{"print":9},{"print":4},"wait",{"cast":1},{"carve":10}`,
-    `{"print":10},{"print":11},{"carve":13},{"print":13},{"print":12},{"print":15},{"carve":6}`,
-    `{"print":6},{"cast":0},{"print":14}`,
-  ]
-  game = json.decode<Journal>(`{"book":1377,"moves":[` + moves.join(",") + `]}`).replay()
-  expect (game.shop.prints.size, game.purse()) == (15, 304)
+  (kind, purse) = each((Kind.ordinary, 304), (Kind.commission, 392))
+  game = json.decode<Journal>(pinned_save(kind)).replay()
+  expect (game.shop.prints.size, game.purse()) == (15, purse)
 }
 
-test "an ordinary game is saved in the same words as before there were commissions" {
-  expect json.encode(json.decode<Journal>(old_save())) == old_save()
-}
-
-// This pins a commission's save in the same way.
-test "the same moves, saved as a commission, close on 392" {
-  text = old_save().replace(`"moves"`, `"kind":"commission","moves"`)
-  journal = json.decode<Journal>(text)
-  expect journal.replay().purse() == 392 and json.encode(journal) == text
+test "a game is still saved in the same words, which name no kind if it's ordinary" {
+  text = pinned_save(each(Kind.ordinary, Kind.commission))
+  expect json.encode(json.decode<Journal>(text)) == text
 }

@@ -1,9 +1,11 @@
 import json
 import random
 import test_tabs { css, open_tab }
-import ./game { Move }
 import ./journal { Journal }
-import ./playing { load, old_save, open_commission, pour, stock_up, text_of, wait_turns }
+import ./playing {
+  load, open_game, open_save, pour, saved_text, stock_up, store, text_of, wait_turns,
+}
+import ./saves { after_waiting, bound_book, pinned_save }
 import ./terms { Kind }
 
 with test_tabs
@@ -53,7 +55,7 @@ test "the ending offers the same book or another" {
 
 test "a game that the tab hadn't heard of is warned of before it's given up" {
   tab = open_tab("/")
-  tab.store(:local, "enough-type-game", `{"book":42,"moves":["wait"]}`, is_heard: false)
+  store(tab, `{"book":42,"moves":["wait"]}`, is_heard: false)
   tab.click("New book")
   tab.type(css("dialog [inputmode]"), "7")
   tab.click("Start")
@@ -81,7 +83,7 @@ test "a new book can be a commission, which has the same pages and molds, and is
 }
 
 test "a commission's ending offers only more commissions" {
-  tab = open_commission(List.filled(24, Move.wait))
+  tab = open_game(after_waiting(24, kind: :commission))
   expect text_of(tab, ".verdict button") == "Print another book | Try this one again"
   tab.click("Try this one again")
   expect text_of(tab, "#book, #turn") == "Book 1377 · Commission | Turn 1 of 24"
@@ -92,9 +94,7 @@ test "a commission's ending offers only more commissions" {
 }
 
 test "an old save is an ordinary game, which can be tried as a commission and then left" {
-  tab = open_tab("/")
-  tab.store(:local, "enough-type-game", old_save())
-  tab.reload()
+  tab = open_save(pinned_save(:ordinary))
   expect text_of(tab, "#book, #purse") == "Book 1377 | 304"
   tab.click("Try it as a commission")
   expect text_of(tab, "#book, #turn") == "Book 1377 · Commission | Turn 1 of 24"
@@ -133,8 +133,7 @@ test "Enter gives up a game only on Start, but starts a book if there's no game 
 }
 
 test "an ending has no game to lose, so there's no warning and Enter starts the book" {
-  tab = open_tab("/")
-  tab.store(:local, "enough-type-game", old_save())
+  tab = open_game(bound_book())
   tab.click("Bronze")
   tab.click("New book")
   expect not tab.has_text(css("dialog"), "This gives up")
@@ -159,6 +158,6 @@ test "whatever keys are pressed in the dialog, only pressing Start gives up a ga
     key = keys[rng.below(keys.size)]
     presses_start = tab.is_focused("Start") and key is "enter" | "space"
     tab.press(key)
-    expect (tab.stored(:local, "enough-type-game") != json.encode(game)) == presses_start
+    expect (saved_text(tab) != json.encode(game)) == presses_start
   }
 }

@@ -1,9 +1,10 @@
 // What the player is told about a damaged save.
 import json
-import test_tabs { BrowserTab, css, open_blank_tab, open_tab, role }
+import test_tabs { BrowserTab, css, open_tab, role }
 import ./game { Move }
 import ./journal { Journal }
-import ./playing { load, old_moves, pour, text_of, wait_turns }
+import ./playing { open_game, open_save, pour, saved_text, store, text_of, wait_turns }
+import ./saves { after_waiting, bound_book }
 import ./terms { Kind }
 
 with test_tabs
@@ -11,13 +12,6 @@ with test_tabs
 const unreadable = "Your saved game couldn't be read, so this is a new one."
 const partly = "Part of your saved game couldn't be read, and was left out."
 const left_out = "Some moves in your saved game weren't allowed, and were left out."
-
-fn open_save(text: Str) -> BrowserTab {
-  tab = open_blank_tab()
-  tab.store(:local, "enough-type-game", text)
-  tab.visit("/")
-  tab
-}
 
 // The game and its notices are as given, and a reload changes neither.
 fn expect_lasting(tab: BrowserTab, standing: Str, notices: List<Text>) {
@@ -92,7 +86,7 @@ test "a notice shows exactly when the save is damaged, until the player's next s
   place: u8,
   step: Step,
 ) {
-  sound = Journal { book: 1377, kind, moves: old_moves()[..length % 12] }
+  sound = Journal { book: 1377, kind, moves: bound_book().moves[..length % 12] }
   tab = open_save(damaged(sound, damage, place))
   expect tab.count(role(:alert)) == Int(damage != :intact)
   if not take_step(tab, step) { return }
@@ -113,7 +107,7 @@ test "a save that's damaged in two ways has one notice, and the next move mends 
   expect_lasting(tab, "Book 1377 | Turn 2 of 24 | 140", [partly])
   wait_turns(tab, 1)
   expect_lasting(tab, "Book 1377 | Turn 3 of 24 | 140", [])
-  expect tab.stored(:local, "enough-type-game") == `{"book":1377,"moves":[{"cast":0},"wait"]}`
+  expect saved_text(tab) == `{"book":1377,"moves":[{"cast":0},"wait"]}`
 }
 
 test "starting the very book that stood in for an unreadable save ends the notice" {
@@ -123,8 +117,7 @@ test "starting the very book that stood in for an unreadable save ends the notic
 }
 
 test "a click that makes no move leaves the notice" {
-  moves = List.filled(6, Move.wait) + [Move.cast(0), Move.cast(1)]
-  tab = open_save(json.encode(Journal { book: 1377, moves }))
+  tab = open_game(after_waiting(6, then: [:cast(0), :cast(1)]))
   tab.press_in(css("#mold-3"), "enter")
   expect_lasting(tab, "Book 1377 | Turn 7 of 24 | 140", [left_out])
   tab.click("Undo")
@@ -132,7 +125,7 @@ test "a click that makes no move leaves the notice" {
 }
 
 test "an ending has the notice too" {
-  tab = open_save(json.encode(Journal { book: 1377, moves: old_moves() + [Move.wait] }))
+  tab = open_game(Journal { book: 1377, moves: bound_book().moves + [Move.wait] })
   expect_lasting(tab, "Book 1377 | 304", [left_out])
   tab.click("Try this one again")
   expect_lasting(tab, "Book 1377 | Turn 1 of 24 | 150", [])
@@ -140,7 +133,7 @@ test "an ending has the notice too" {
 
 test "a click in a tab that slept through the damage only brings the notice" {
   tab = open_tab("/")
-  tab.store(:local, "enough-type-game", "nonsense", is_heard: false)
+  store(tab, "nonsense", is_heard: false)
   pour(tab, 1)
   expect_lasting(tab, "Book 1377 | Turn 1 of 24 | 150", [unreadable])
 }
@@ -148,7 +141,7 @@ test "a click in a tab that slept through the damage only brings the notice" {
 test "a tab that has a game keeps it when the save turns unreadable, and saves it again" {
   tab = open_tab("/")
   pour(tab, 1)
-  tab.store(:local, "enough-type-game", "nonsense", is_heard: each(true, false))
+  store(tab, "nonsense", is_heard: each(true, false))
   expect text_of(tab, "#turn") == "Turn 2 of 24" and not tab.is_visible(unreadable)
   wait_turns(tab, 1)
   expect_lasting(tab, "Book 1377 | Turn 3 of 24 | 140", [])

@@ -8,26 +8,35 @@
 //   Page 3    boat gate gate boat rain boat eye boat
 //   Page 4    moon gate boat field moon gate rain moon gate knot rain rain
 import json
-import test_tabs { BrowserTab, css, open_tab }
-import ./advisor
-import ./book { Book, BookNumber }
-import ./game { Game, Move }
+import test_tabs { BrowserTab, css, open_blank_tab }
 import ./glyphs { strokes }
 import ./journal { Journal }
 import ./symbols { Symbol }
-import ./terms { Kind }
+
+// This is apart from the page's own, so that changing that one fails the tests.
+const save_key = "enough-type-game"
+
+pub fn saved_text(tab: BrowserTab) -> Text? { tab.stored(:local, save_key) }
+
+// Saves some text as another tab would. A tab that's asleep doesn't hear of it.
+pub fn store(tab: BrowserTab, text: Str, is_heard: Bool = true) {
+  tab.store(:local, save_key, text, is_heard: is_heard)
+}
 
 // Shows a game as if another tab had just saved it.
-pub fn load(tab: BrowserTab, journal: Journal) {
-  tab.store(:local, "enough-type-game", json.encode(journal))
-}
+pub fn load(tab: BrowserTab, journal: Journal) { store(tab, json.encode(journal)) }
 
-// Opens a commission of book 1377, in which these moves have been made.
-pub fn open_commission(moves: List<Move> = []) -> BrowserTab {
-  tab = open_tab("/")
-  load(tab, Journal { book: 1377, kind: :commission, moves })
+// Opens the page in a browser that already has this save.
+pub fn open_save(text: Str) -> BrowserTab {
+  tab = open_blank_tab()
+  store(tab, text)
+  tab.visit("/")
   tab
 }
+
+pub fn open_game(journal: Journal) -> BrowserTab { open_save(json.encode(journal)) }
+
+pub fn open_commission() -> BrowserTab { open_game(Journal { book: 1377, kind: :commission }) }
 
 pub fn wait_turns(tab: BrowserTab, turns: Int) {
   for _ in 0..turns { tab.click("Wait a turn") }
@@ -78,18 +87,6 @@ pub fn follow_advice_until(tab: BrowserTab, turn: Int) {
   while text_of(tab, "#turn") != "Turn {turn} of 24" { follow_advice(tab) }
 }
 
-// The game that following the advisor from the start would save.
-pub fn her_game(book: BookNumber, kind: Kind) -> Journal {
-  var game = Game(Book(book), kind), journal = Journal { book, kind }
-  while not game.is_over() {
-    move = advisor.next_move(game)
-    expect game.play(move)
-    journal.moves.push(move)
-  }
-
-  journal
-}
-
 // Reads symbols back from their strokes, as in "moon bell". The selector matches a row of siblings.
 pub fn drawn(tab: BrowserTab, selector: Str) -> Text {
   var names = List<Text>()
@@ -100,20 +97,4 @@ pub fn drawn(tab: BrowserTab, selector: Str) -> Text {
   }
 
   names.join(" ")
-}
-
-// The advisor's ordinary game of book 1377, as it was saved before there were commissions.
-pub fn old_save() -> Text {
-  moves = [
-    `{"cast":3},{"cast":3},{"cast":1},{"cast":1},{"cast":2},{"cast":3},{"cast":3},{"print":1}`,
-    `{"cast":2},{"print":3},{"cast":3},"wait",{"print":5},{"cast":0},"wait",{"cast":1}`,
-    `{"print":2},{"print":7},{"print":8},{"print":9},{"print":4},"wait",{"cast":1},{"carve":10}`,
-    `{"print":10},{"print":11},{"carve":13},{"print":13},{"print":12},{"print":15},{"carve":6}`,
-    `{"print":6},{"cast":0},{"print":14}`,
-  ]
-  `{"book":1377,"moves":[` + moves.join(",") + `]}`
-}
-
-pub fn old_moves() -> List<Move> {
-  (json.try_decode<Journal>(old_save()) else panic("the old save can't be read")).moves
 }

@@ -1,8 +1,6 @@
-import json
 import test_tabs { BrowserTab, css, open_tab }
-import ./game { Move }
-import ./journal { Journal }
-import ./playing { pour, stock_up, text_of, wait_turns }
+import ./playing { load, pour, stock_up, text_of, wait_turns }
+import ./saves { after_waiting }
 
 with test_tabs
 
@@ -79,11 +77,10 @@ test "a new game starts unlit, wherever the pointer or the focus was as the last
   set_time_limit(120s)
   tab = open_tab("/")
   uses_keyboard = each(false, true)
-  ended = Journal { book: 1377, moves: List.filled(24, Move.wait) }
   for thing in molds_and_compartments() {
     if uses_keyboard { tab.focus(thing) } else { tab.hover(thing) }
     expect highlights(tab) != unlit
-    tab.store(:local, "enough-type-game", json.encode(ended))
+    load(tab, after_waiting(24))
     tab.hover(css("h1"))
     tab.press_in("Try this one again", "enter")
     expect highlights(tab) == unlit

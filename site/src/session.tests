@@ -1,6 +1,7 @@
 import json
 import test_tabs { css, open_tab }
-import ./playing { pour, press_page, stock_up, text_of, wait_turns }
+import ./playing { open_game, pour, press_page, saved_text, stock_up, store, text_of, wait_turns }
+import ./saves { after_waiting }
 
 with test_tabs
 
@@ -26,7 +27,7 @@ test "a damaged or dishonest save gives a fresh game" {
   tab = open_tab("/")
   pour(tab, 1)
   text = each("nonsense", `{"book":0}`, `{"book":1,"moves":[{"print":1},{"cast":9}]}`)
-  tab.store(:local, "enough-type-game", text)
+  store(tab, text)
   tab.reload()
   expect text_of(tab, "#turn, #printed, #purse") == "Turn 1 of 24 | 0 of 15 | 150"
 }
@@ -51,14 +52,10 @@ test "Undo refunds a carving and then a mold, but never reopens a turn" {
 test "an old ending, in a tab that slept, doesn't erase the game that was begun since" {
   tab = open_tab("/")
   wait_turns(tab, 24)
-  tab.store(:local, "enough-type-game", `{"book":42,"moves":[{"cast":0}]}`, is_heard: false)
+  store(tab, `{"book":42,"moves":[{"cast":0}]}`, is_heard: false)
   tab.click("Try this one again")
   tab.reload()
   expect text_of(tab, "#book, #turn, #purse") == "Book 42 | Turn 2 of 24 | 140"
-}
-
-fn after_waiting(turns: Size, then: List<Move> = []) -> Journal {
-  Journal { book: 1377, moves: List.filled(turns, Move.wait) + then }
 }
 
 test "a control changes the saved game only if that's the game on the screen" {
@@ -80,11 +77,10 @@ test "a control changes the saved game only if that's the game on the screen" {
     after_waiting(6, then: [:carve(1), :cast(0)]),
   )
 
-  tab = open_tab("/")
-  tab.store(:local, "enough-type-game", json.encode(shown))
-  tab.store(:local, "enough-type-game", json.encode(newest), is_heard: false)
+  tab = open_game(shown)
+  store(tab, json.encode(newest), is_heard: false)
   for target in clicks { tab.click(target) }
-  expect (tab.stored(:local, "enough-type-game") != json.encode(newest)) == (newest == shown)
+  expect (saved_text(tab) != json.encode(newest)) == (newest == shown)
 
   // Either way, the tab has caught up.
   standing = "#book, #turn, #printed, #purse"

@@ -3,10 +3,9 @@ import ./book { Book, BookNumber }
 import ./helpers { careless_moves, spell }
 import ./journal { Journal }
 import ./playing {
-  amount, drawn, her_game, load, old_moves, play_short_game, pour, press_page, stock_up, text_of,
-  wait_turns,
+  amount, drawn, load, open_game, play_short_game, pour, press_page, stock_up, text_of, wait_turns,
 }
-
+import ./saves { bound_book, her_game }
 import ./terms { Kind }
 
 with test_tabs
@@ -89,7 +88,7 @@ test "a purchase's line names the pages that it printed, if there are any" {
   wait_turns(tab, 18)
   expect line_for(tab, 1) == "Turn 1: 2 Gate. It cost 10 and earned 0."
 
-  load(tab, Journal { book: 1377, moves: old_moves() })
+  load(tab, bound_book())
   expect line_for(tab, 3) == "Turn 3: 3 Rain. It cost 15 and earned 9, on pages 4 and 8."
   expect line_for(tab, 24) == "Turn 24: 2 Gate. It cost 10 and earned 6, on page 14."
 
@@ -144,8 +143,7 @@ test "any purchase that's chosen is on the screen with its line, wherever it was
 test "any purchase's line names just the pages that light up, lowest first" {
   (number, kind): (BookNumber, Kind) = (each(1..=5), each(Kind.ordinary, Kind.commission))
   journal = Journal { book: number, kind, moves: careless_moves(Book(number), u32(number), kind) }
-  tab = open_tab("/")
-  load(tab, journal)
+  tab = open_game(journal)
   for purchase in accounts.purchases(journal.replay().shop) {
     named = line_for(tab, purchase.turn).cut_text(", on page").1 else ""
     words = named.replace(",", "").replace(".", "")

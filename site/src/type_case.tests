@@ -1,8 +1,9 @@
 import test_tabs { BrowserTab, css, open_tab }
 import ./journal { Journal }
 import ./playing {
-  drawn, load, old_moves, open_commission, pour, press_page, stock_up, text_of, wait_turns,
+  drawn, open_commission, open_game, pour, press_page, stock_up, text_of, wait_turns,
 }
+import ./saves { game_on_turn }
 import ./terms { Kind }
 
 with test_tabs
@@ -102,17 +103,14 @@ test "no more pages are to come than there are turns left to bring them" {
 }
 
 test "none are to come once the last page has reached the desk" {
-  tab = open_tab("/")
-  kind = each(Kind.ordinary, Kind.commission)
-  load(tab, Journal { book: 1377, kind, moves: old_moves()[..28] })
+  tab = open_game(game_on_turn(21, each(Kind.ordinary, Kind.commission)))
   expect text_of(tab, "#turn") == "Turn 21 of 24" and demand(tab, "gate") == "seen 45× 3 to come"
   press_page(tab, 12)
   expect text_of(tab, "#turn") == "Turn 22 of 24" and demand(tab, "gate") == "seen 47× none to come"
 }
 
 test "a figure of exactly 14.5 is 15 to come" {
-  tab = open_tab("/")
-  load(tab, Journal { book: 34, kind: each(Kind.ordinary, Kind.commission) })
+  tab = open_game(Journal { book: 34, kind: each(Kind.ordinary, Kind.commission) })
   expect text_of(tab, "#reading").starts_with("I've counted 29 symbols on 3 pages.")
   expect demand(tab, "peak") == "seen 3× 15 to come"
 }

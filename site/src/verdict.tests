@@ -1,8 +1,9 @@
 import test_tabs { BrowserTab, css, open_tab }
 import ./journal { Journal }
 import ./playing {
-  follow_advice, load, old_moves, play_short_game, press_page, text_of, wait_turns,
+  follow_advice, load, open_game, play_short_game, press_page, text_of, wait_turns,
 }
+import ./saves { bound_book }
 
 test "the statement adds up" with test_tabs {
   tab = open_tab("/")
@@ -37,13 +38,12 @@ fn gridlines(tab: BrowserTab) -> List<Text> {
 }
 
 test "the chart has a gridline at every 150 coins, up to the highest purse" with test_tabs {
-  tab = open_tab("/")
-  load(tab, Journal { book: 137, kind: :commission })
+  tab = open_game(Journal { book: 137, kind: :commission })
   wait_turns(tab, 24)
   expect text_of(tab, "#comparison").contains("the advisor closed on 620.")
   expect gridlines(tab) == ["0 at 118", "150 at 91", "300 at 64", "450 at 38", "600 at 11"]
 
-  load(tab, Journal { book: 1377, moves: old_moves() })
+  load(tab, bound_book())
   expect gridlines(tab) == ["0 at 118", "150 at 63", "300 at 9"]
 
   // Here her highest purse is exactly 300.
@@ -62,8 +62,7 @@ test "doing all that the advisor says binds the book, and matches her" with test
 
 test "following her through the commission of book 125 leaves one page unprinted" with test_tabs {
   set_time_limit(120s)
-  tab = open_tab("/")
-  load(tab, Journal { book: 125, kind: :commission })
+  tab = open_game(Journal { book: 125, kind: :commission })
   tab.click("Ask her advice")
   while tab.count(css(".verdict")) == 0 { follow_advice(tab) }
   expect text_of(tab, ".verdict h2") == "Time ran out with 1 page to go"
@@ -73,8 +72,7 @@ test "following her through the commission of book 125 leaves one page unprinted
 }
 
 test "in the commission of book 9142, doing nothing beats her" with test_tabs {
-  tab = open_tab("/")
-  load(tab, Journal { book: 9142, kind: :commission })
+  tab = open_game(Journal { book: 9142, kind: :commission })
   wait_turns(tab, 24)
   expect text_of(tab, "#comparison")
     == "With the same pages and the same molds, the advisor closed on 36. You beat her by 114 coins."

@@ -52,10 +52,10 @@ class Tab {
 
   // Shows a game as if another tab had just saved it.
   async load(save) {
-    await this.run(text => {
-      localStorage.setItem("enough-type-game", text);
-      dispatchEvent(new StorageEvent("storage", { key: "enough-type-game", storageArea: localStorage }));
-    }, JSON.stringify(save));
+    await this.run((key, text) => {
+      localStorage.setItem(key, text);
+      dispatchEvent(new StorageEvent("storage", { key, storageArea: localStorage }));
+    }, "enough-type-game", JSON.stringify(save));
     await this.settle();
   }
 
