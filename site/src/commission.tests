@@ -2,8 +2,8 @@
 import test_tabs { BrowserTab, css, open_tab }
 import ./game { Move }
 import ./playing {
-  amount, follow_advice, load, open_commission, open_game, pour, press_page, stock_up, text_of,
-  wait_turns,
+  amount, follow_advice_to_the_end, load, open_commission, open_game, pages_with, pour, press_page,
+  stock_up, text_of, wait_turns,
 }
 import ./saves { after_waiting, bound_book, game_on_turn }
 
@@ -70,16 +70,12 @@ test "a page that arrives on turn 22 is due on turn 24" {
   expect text_of(tab, "#due-15").starts_with("Due turn 24 · ")
 }
 
-fn pages_with(tab: BrowserTab, mark: Str) -> List<Int> {
-  List.filled_by(15, at => at + 1).filter(page => tab.count(css("#shelf-{page} {mark}")) == 1)
-}
-
 test "the statement has a line for each grade, and the shelf shows and says each page's" {
   tab = open_game(bound_book(:commission))
   expect tab.texts(css(".verdict dt"))[1..4] == ["Sealed (9)", "On time with wood (3)", "Late (3)"]
   expect text_of(tab, ".verdict dd") == "150 | +375 | +81 | +31 | −245 | −20 | +20 | 392"
   expect pages_with(tab, ".seal") == [1, 3, 5, 7, 8, 9, 11, 12, 15]
-  expect pages_with(tab, ".late") == [2, 4, 6]
+  expect pages_with(tab, ".late") == [2, 4, 6] and tab.count(css(".seal, .late")) == 9 + 3
   expect tab.name_of(css("#shelf-1 .seal")) == "Sealed" and text_of(tab, "#shelf-2 .late") == "Late"
 }
 
@@ -128,8 +124,7 @@ test "on turn 24 she pours for a seal that repays the mold" {
 test "the score to beat is what following her through the same commission brings" {
   set_time_limit(120s)
   tab = open_commission()
-  tab.click("Ask her advice")
-  while tab.count(css(".verdict")) == 0 { follow_advice(tab) }
+  follow_advice_to_the_end(tab)
   expect text_of(tab, "#purse") == "438"
   expect text_of(tab, "#comparison").ends_with("closed on 438. You matched her exactly.")
 }

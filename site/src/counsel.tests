@@ -5,8 +5,8 @@ import ./helpers {
 }
 import ./journal { Journal }
 import ./playing {
-  amount, drawn, follow_advice, open_game, open_save, pour, press_page, stock_up, text_of,
-  wait_turns,
+  amount, drawn, follow_advice, follow_advice_to_the_end, open_game, open_save, pour, press_page,
+  print_page, stock_up, text_of, wait_turns,
 }
 import ./symbols { Symbol }
 
@@ -108,9 +108,7 @@ test "on turn 24 she leaves a last page whose wood costs more than the bonus" wi
     (2, [9, 14, 15, 13].list()),
   ] {
     wait_turns(tab, idle_turns)
-    for number in pages {
-      while tab.count(css("#page-{number}")) > 0 { press_page(tab, number) }
-    }
+    for number in pages { print_page(tab, number) }
   }
 
   expect text_of(tab, "#turn, #purse, #page-5 button")
@@ -206,18 +204,14 @@ fn open_last_page() -> BrowserTab {
   tab
 }
 
-fn close_by_advice(tab: BrowserTab) -> Text {
-  while tab.count(css(".verdict")) == 0 { follow_advice(tab) }
-  text_of(tab, "#purse")
-}
-
 test "for a last page, she buys no type that's coming back anyway" with test_tabs {
   tab = open_last_page()
   expect text_of(tab, "#turn, #purse, #state-13")
     == "Turn 22 of 24 | 245 | Page 13 1 missing, 2 tied up"
   expect text_of(tab, ".tag") == "−10 | −15 | −10 | −18"
   expect text_of(tab, "#advice") == "I'd spend nothing more, and wait a turn."
-  expect close_by_advice(tab) == "288"
+  follow_advice_to_the_end(tab)
+  expect text_of(tab, "#purse") == "288"
 }
 
 test "she holds a last page that's ready, if bronze is coming to replace its wood" with test_tabs {
@@ -225,5 +219,6 @@ test "she holds a last page that's ready, if bronze is coming to replace its woo
   pour(tab, 3)
   expect text_of(tab, "#state-13") == "Page 13 Ready" and tab.count(css("#page-13 .rough")) == 1
   expect text_of(tab, "#advice") == "I'd spend nothing more, and wait a turn."
-  expect close_by_advice(tab) == "278"
+  follow_advice_to_the_end(tab)
+  expect text_of(tab, "#purse") == "278"
 }

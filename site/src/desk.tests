@@ -1,7 +1,7 @@
 import test_tabs { css, open_tab }
 import ./playing {
-  amount, drawn, follow_advice_until, open_commission, pour, press_page, stock_up, text_of,
-  wait_turns,
+  amount, drawn, follow_advice_until, open_commission, pour, press_page, print_page, stock_up,
+  text_of, wait_turns,
 }
 
 with test_tabs
@@ -60,9 +60,7 @@ test "a double click carves, and doesn't go on to print" {
 test "the last page's button includes the bonus" {
   tab = open_tab("/")
   wait_turns(tab, 6)
-  for number in 1..=14 {
-    while tab.count(css("#page-{number}")) > 0 { press_page(tab, number) }
-  }
+  for number in 1..=14 { print_page(tab, number) }
 
   // This shop has only wood, so the bonus is all that the page pays.
   expect text_of(tab, "#page-15 button").ends_with(" +20")

@@ -4,7 +4,9 @@ import ./book { Book, BookNumber }
 import ./game { Game }
 import ./helpers { careless_moves }
 import ./journal { Journal }
-import ./playing { follow_advice_until, load, pour, press_page, stock_up, text_of, wait_turns }
+import ./playing {
+  follow_advice_until, load, pour, press_page, print_page, stock_up, text_of, wait_turns,
+}
 
 with test_tabs
 
@@ -27,7 +29,7 @@ test "type that's back by turn 24 counts down, and the rest is missing" {
   tab = open_tab("/")
   stock_up(tab)
   wait_turns(tab, 14)
-  for number in [3, 1, 1] { press_page(tab, number) }
+  for number in [3, 1] { print_page(tab, number) }
   expect text_of(tab, "#turn") == "Turn 23 of 24"
   expect text_of(tab, ".desk li p")
     == "Page 2 4 missing, 4 tied up | Page 4 5 missing, 3 tied up | Page 5 3 missing, 5 tied up"

@@ -45,6 +45,12 @@ pub fn wait_turns(tab: BrowserTab, turns: Int) {
 // A page has one button, which carves for it or else prints it.
 pub fn press_page(tab: BrowserTab, number: Int) { tab.click(css("#page-{number} button")) }
 
+// Carves anything that a page lacks, and prints it.
+pub fn print_page(tab: BrowserTab, number: Int) {
+  if text_of(tab, "#page-{number} button").starts_with("Carve") { press_page(tab, number) }
+  press_page(tab, number)
+}
+
 pub fn pour(tab: BrowserTab, position: Int) { tab.click(css("#mold-{position}")) }
 
 pub fn text_of(tab: BrowserTab, selector: Str) -> Text { tab.texts(css(selector)).join(" | ") }
@@ -65,10 +71,14 @@ pub fn stock_up(tab: BrowserTab) {
 // out. That takes a wooden Peak, Bell and Knot.
 pub fn play_short_game(tab: BrowserTab) {
   stock_up(tab)
-  for number in [3, 1, 1] { press_page(tab, number) }
+  for number in [3, 1] { print_page(tab, number) }
   wait_turns(tab, 2)
-  for number in [2, 2] { press_page(tab, number) }
+  print_page(tab, 2)
   wait_turns(tab, 13)
+}
+
+fn ask_advice(tab: BrowserTab) {
+  if not tab.is_checked("Ask her advice") { tab.click("Ask her advice") }
 }
 
 pub fn follow_advice(tab: BrowserTab) {
@@ -83,8 +93,18 @@ pub fn follow_advice(tab: BrowserTab) {
 }
 
 pub fn follow_advice_until(tab: BrowserTab, turn: Int) {
-  tab.click("Ask her advice")
+  ask_advice(tab)
   while text_of(tab, "#turn") != "Turn {turn} of 24" { follow_advice(tab) }
+}
+
+pub fn follow_advice_to_the_end(tab: BrowserTab) {
+  ask_advice(tab)
+  while tab.count(css(".verdict")) == 0 { follow_advice(tab) }
+}
+
+// The numbers of the pages on the shelf that have something, such as ".seal".
+pub fn pages_with(tab: BrowserTab, mark: Str) -> List<Int> {
+  List.filled_by(15, at => at + 1).filter(page => tab.count(css("#shelf-{page} {mark}")) > 0)
 }
 
 // Reads symbols back from their strokes, as in "moon bell". The selector matches a row of siblings.

@@ -3,7 +3,8 @@ import ./book { Book, BookNumber }
 import ./helpers { careless_moves, spell }
 import ./journal { Journal }
 import ./playing {
-  amount, drawn, load, open_game, play_short_game, pour, press_page, stock_up, text_of, wait_turns,
+  amount, drawn, load, open_game, pages_with, play_short_game, pour, print_page, stock_up, text_of,
+  wait_turns,
 }
 import ./saves { bound_book, her_game }
 import ./terms { Kind }
@@ -55,8 +56,7 @@ test "a bound book is all on the shelf, whose purchases add up to the purse" {
   stock_up(tab)
   for number in 1..=15 {
     if number % 4 == 0 { pour(tab, 1) }
-    if text_of(tab, "#page-{number} button").starts_with("Carve") { press_page(tab, number) }
-    press_page(tab, number)
+    print_page(tab, number)
   }
 
   for page in Book(1377).pages {
@@ -78,10 +78,6 @@ fn line_for(tab: BrowserTab, turn: Int) -> Text {
   text_of(tab, "#story")
 }
 
-fn lit_pages(tab: BrowserTab) -> List<Int> {
-  List.filled_by(15, at => at + 1).filter(page => tab.count(css("#shelf-{page} .lit")) > 0)
-}
-
 test "a purchase's line names the pages that it printed, if there are any" {
   tab = open_tab("/")
   stock_up(tab)
@@ -95,7 +91,7 @@ test "a purchase's line names the pages that it printed, if there are any" {
   load(tab, her_game(1377, :commission))
   expect line_for(tab, 18)
     == "Turn 18: 2 Peak, 1 Boat, 1 Bell. It cost 20 and earned 9, on pages 10, 12 and 14."
-  expect text_of(tab, "#purse") == "438" and lit_pages(tab) == [10, 12, 14]
+  expect text_of(tab, "#purse") == "438" and pages_with(tab, ".lit") == [10, 12, 14]
 }
 
 // Scrolling stops at whole pixels, so a fraction of one may be hidden.
@@ -147,6 +143,6 @@ test "any purchase's line names just the pages that light up, lowest first" {
   for purchase in accounts.purchases(journal.replay().shop) {
     named = line_for(tab, purchase.turn).cut_text(", on page").1 else ""
     words = named.replace(",", "").replace(".", "")
-    expect words.words().list().filter_map(word => word.to_int()) == lit_pages(tab)
+    expect words.words().list().filter_map(word => word.to_int()) == pages_with(tab, ".lit")
   }
 }

@@ -1,7 +1,7 @@
 import test_tabs { BrowserTab, css, open_tab }
 import ./journal { Journal }
 import ./playing {
-  drawn, open_commission, open_game, pour, press_page, stock_up, text_of, wait_turns,
+  drawn, open_commission, open_game, pour, press_page, print_page, stock_up, text_of, wait_turns,
 }
 import ./saves { game_on_turn }
 import ./terms { Kind }
@@ -23,7 +23,7 @@ test "type moves from the case through the press, and back" {
   expect text_of(tab, ".press li") == "Empty | Empty"
 
   // Page 3 takes four of the six Boats. Page 1 takes the other two, and a wooden Peak.
-  for number in [3, 1, 1] { press_page(tab, number) }
+  for number in [3, 1] { print_page(tab, number) }
   expect text_of(tab, ".press li") == "Page 1 Back in 2 turns | Page 3 Back in 1 turn"
   expect tab.count(css(".press .bronze")) == 14 and tab.count(css(".press .wood")) == 1
   expect drawn(tab, ".press li:first-child svg > g") == "boat peak eye moon boat moon gate"

@@ -1,7 +1,7 @@
 import test_tabs { BrowserTab, css, open_tab }
 import ./journal { Journal }
 import ./playing {
-  follow_advice, load, open_game, play_short_game, press_page, text_of, wait_turns,
+  follow_advice_to_the_end, load, open_game, play_short_game, print_page, text_of, wait_turns,
 }
 import ./saves { bound_book }
 
@@ -53,8 +53,7 @@ test "the chart has a gridline at every 150 coins, up to the highest purse" with
 
 test "doing all that the advisor says binds the book, and matches her" with test_tabs {
   tab = open_tab("/")
-  tab.click("Ask her advice")
-  while tab.count(css(".verdict")) == 0 { follow_advice(tab) }
+  follow_advice_to_the_end(tab)
   expect tab.is_visible("The book is bound") and text_of(tab, "#printed") == "15 of 15"
   expect text_of(tab, ".verdict dd").ends_with("+20 | 304")
   expect text_of(tab, "#comparison").ends_with("You matched her exactly.")
@@ -63,8 +62,7 @@ test "doing all that the advisor says binds the book, and matches her" with test
 test "following her through the commission of book 125 leaves one page unprinted" with test_tabs {
   set_time_limit(120s)
   tab = open_game(Journal { book: 125, kind: :commission })
-  tab.click("Ask her advice")
-  while tab.count(css(".verdict")) == 0 { follow_advice(tab) }
+  follow_advice_to_the_end(tab)
   expect text_of(tab, ".verdict h2") == "Time ran out with 1 page to go"
   expect text_of(tab, "#shelf-13 .gap") == "Not printed"
   expect tab.texts(css(".verdict dl > div"))
@@ -81,9 +79,7 @@ test "in the commission of book 9142, doing nothing beats her" with test_tabs {
 test "a book that's all wood is paid only its bonus, and can close in debt" with test_tabs {
   tab = open_tab("/")
   wait_turns(tab, 6)
-  for number in 1..=15 {
-    while tab.count(css("#page-{number}")) > 0 { press_page(tab, number) }
-  }
+  for number in 1..=15 { print_page(tab, number) }
 
   expect text_of(tab, ".verdict h2, #earned") == "The book is bound | You poured no bronze."
   expect tab.texts(css(".verdict dt"))[1..4]
