@@ -78,17 +78,6 @@ pub fn purse_after_printing(take game: Game, number: Int) -> Int {
   game.purse()
 }
 
-// The most that the purse can come to, by printing a page now or after any wait.
-pub fn best_by_waiting(take game: Game, number: Int) -> Int {
-  var purses = List<Int>()
-  while not game.is_over() {
-    purses.push(purse_after_printing(game, number))
-    expect game.play(:wait)
-  }
-
-  purses.max() else panic("the game was over")
-}
-
 // The moves that a careless player tries in a whole game, including those that are refused. Games
 // end both ways: with the book bound, and out of time.
 pub fn careless_moves(book: Book, seed: u32, kind: Kind = :ordinary) -> List<Move> {
