@@ -1,5 +1,9 @@
 // A game as it's saved: its kind, a book's number and the moves made. The game is rebuilt by
 // playing them, so not even a save that was edited by hand can break a rule.
+//
+// A notice shows for as long as the save is damaged. `replay` finds the damage and leaves the save
+// as it is, so the notice outlasts a reload. `take_step` mends it, so the notice goes with the
+// player's next move, Undo or new book.
 import json { Json }
 import ./book { Book, BookNumber }
 import ./game { Game, Move }
@@ -16,37 +20,44 @@ pub data Journal {
 // An ordinary game's save names no kind, just as it didn't before there were commissions.
 pub Journal is Json { omits_defaults = true }
 
-// The game, and a journal of just what went into it. A save that was edited, or made before a
-// change of prices, may have moves that are refused.
-fn Journal.play_through(self) -> (Game, Journal) {
+// Where a save is damaged in more than one way, it's the first of these that's told of.
+pub type Damage = unreadable | partly_unreadable | refused_moves
+
+// What comes of a save: the game, a journal of just what went into it, and what was wrong.
+pub data Replay { game: Game, sound: Journal, damage: Damage? }
+
+// A save that was edited, or made before a change of prices, may have moves that are refused. If
+// one can't be read at all, a new game's journal stands in for it.
+pub fn Journal.replay(self, is_stand_in: Bool = false) -> Replay {
   var game = Game(Book(@book), @kind), sound = Journal { book: @book, kind: @kind }
   for move in @moves {
     if game.play(move) { sound.moves.push(move) }
   }
 
-  (game, sound)
+  damage: Damage? = if is_stand_in {
+    :unreadable
+  } else if @rest != json.Unknown.empty() {
+    :partly_unreadable
+  } else if sound != self {
+    :refused_moves
+  } else {
+    none
+  }
+
+  Replay { game, sound, damage }
 }
 
-pub fn Journal.replay(self) -> Game { @play_through().0 }
+// All that a player can do to a save.
+pub type Step = play(Move) | take_back | start(BookNumber, Kind)
 
-pub type Damage = unreadable | partly_unreadable | refused_moves
+// A step that isn't allowed changes nothing. Any other leaves the journal without damage.
+pub fn Journal.take_step(edit self, step: Step) {
+  var Replay { game, sound, .. } = @replay()
+  match step {
+    :play(move) => if game.play(move) { sound.moves.push(move) } else { return }
+    :take_back => if game.can_take_back() { _ = sound.moves.pop() } else { return }
+    :start(book, kind) => sound = Journal { book, kind }
+  }
 
-pub fn Journal.damage(self) -> Damage? {
-  if @rest != json.Unknown.empty() { return :partly_unreadable }
-  if @play_through().1 != self { :refused_moves } else { none }
-}
-
-// A move that isn't allowed changes nothing. Any other leaves the journal without damage.
-pub fn Journal.add(edit self, move: Move) {
-  var (game, sound) = @play_through()
-  if not game.play(move) { return }
   self = sound
-  @moves.push(move)
-}
-
-pub fn Journal.take_back(edit self) {
-  (game, sound) = @play_through()
-  if not game.can_take_back() { return }
-  self = sound
-  _ = @moves.pop()
 }
