@@ -2,6 +2,7 @@ import ./book { BookNumber }
 import ./helpers {
   book_of, careless_game, careless_moves, carve_and_print, game_with, hurry, play_all, wait_until,
 }
+import ./purchases { purchases_of }
 import ./terms { Grade }
 
 fn small_game() -> Game {
@@ -148,7 +149,7 @@ test "the purchases' profits account for every coin" (number: BookNumber, choice
     }
   }
 
-  profits = accounts.purchases(game.shop).sum(purchase => purchase.profit())
+  profits = purchases_of(game.shop).sum(purchase => purchase.profit())
   wood = game.shop.pieces.count(piece => piece.material == :wood)
   expect game.purse() == 150 + profits - 4 * wood + (if game.pages_left() == 0 { 20 } else { 0 })
 }
@@ -278,7 +279,7 @@ test "a whole game agrees with one that's played on a table" (number: BookNumber
   expect pages_graded(game, :late) == model.late_pages
 
   expect accounts.history(game.shop) == model.history
-  expect accounts.purchases(game.shop)
+  expect purchases_of(game.shop)
       .map(it => (it.turn, it.symbols(), it.earnings(), it.earned_its_metal()))
     == model.shelf()
 }

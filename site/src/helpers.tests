@@ -2,6 +2,7 @@
 import random { Rng }
 import ./book { Book, BookNumber, Mold, Page }
 import ./game { Game, Move }
+import ./shop { Shop }
 import ./symbols { Symbol }
 import ./terms { Kind }
 
@@ -26,6 +27,13 @@ pub fn book_of(sample: Str, pages: [Str], mold: Str) -> Book {
     pages: List.filled_by(pages.size, index => page_of(pages[index], index + 1)),
     offers: List.filled_by(24, _ => [mold_of(mold)]),
   }
+}
+
+// Prints a page, carving whatever it needs, and waits for its type to come back.
+pub fn print_and_rest(edit shop: Shop, names: Str) {
+  shop.carve_missing(page_of(names))
+  expect shop.print(page_of(names))
+  for _ in 1..=3 { shop.end_turn() }
 }
 
 pub fn play_all(edit game: Game, moves: [Move]) {

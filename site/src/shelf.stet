@@ -1,8 +1,8 @@
 // The printed pages, beside the purchases that printed them.
-import ./accounts { Purchase }
 import ./book { page_count }
 import ./casting { Casting }
 import ./marks
+import ./purchases { Purchase, purchases_of }
 import ./session
 import ./sheet { Sheet }
 import ./shop { Print, Shop }
@@ -11,7 +11,7 @@ import ./wording
 
 pub view Shelf() {
   var chosen_turn: Int? = none
-  live purchases = accounts.purchases(session.game.shop)
+  live purchases = purchases_of(session.game.shop)
   live chosen = @purchases.first_where(purchase => purchase.turn == @chosen_turn)
 
   // The line opens under the purchase's row, which may be at the foot of the screen.

@@ -124,7 +124,7 @@ test "any purchase that's chosen is on the screen with its line, wherever it was
   tab.resize(width, height)
   journal = her_game(1377, :commission)
   load(tab, journal)
-  for purchase in accounts.purchases(journal.replay().game.shop) {
+  for purchase in purchases_of(journal.replay().game.shop) {
     button = "#purchase-{purchase.turn}"
     room = F64(height) - tab.bounding_box(css(button)).height
     scroll_until(tab, button, top: if at_foot { room } else { 0.0 })
@@ -140,7 +140,7 @@ test "any purchase's line names just the pages that light up, lowest first" {
   (number, kind): (BookNumber, Kind) = (each(1..=5), each(Kind.ordinary, Kind.commission))
   journal = Journal { book: number, kind, moves: careless_moves(Book(number), u32(number), kind) }
   tab = open_game(journal)
-  for purchase in accounts.purchases(journal.replay().game.shop) {
+  for purchase in purchases_of(journal.replay().game.shop) {
     named = line_for(tab, purchase.turn).cut_text(", on page").1 else ""
     words = named.replace(",", "").replace(".", "")
     expect words.words().list().filter_map(word => word.to_int()) == pages_with(tab, ".lit")
