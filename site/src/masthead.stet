@@ -1,7 +1,7 @@
 // The title, and how the game stands.
 import ./book { page_count }
 import ./guidance { Rules }
-import ./library { Library }
+import ./new_book { NewBook }
 import ./schedule { last_turn, stocking_turns }
 import ./session
 import ./wording
@@ -38,7 +38,7 @@ pub view Masthead() {
     </div>
   </header>
   if @is_reading { <Rules on.close={@is_reading = false}/> }
-  if @is_choosing { <Library on.close={@is_choosing = false}/> }
+  if @is_choosing { <NewBook on.close={@is_choosing = false}/> }
 }
 
 view TurnTrack() {

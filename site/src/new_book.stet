@@ -1,10 +1,10 @@
-// Choosing a book by its number, and the kind of game to play with it.
+// The "New book" dialog, for choosing a book by its number and the kind of game to play with it.
 import widgets/dialog
 import ./book { BookNumber, book_count }
 import ./session
 import ./terms { Kind }
 
-pub view Library(on.close) {
+pub view NewBook(on.close) {
   var number: BookNumber? = session.another_book()
   var kind = session.kind
   live gives_up_game = session.game.shop.turn > 1 and not session.game.is_over()
