@@ -185,20 +185,25 @@ pub fn Game.can_cast(self, mold: Mold) -> Bool {
 // Pouring and carving reveal nothing, so they can be taken back until the turn ends.
 pub fn Game.can_take_back(self) -> Bool { @shop.pieces.any(piece => piece.made_on == @shop.turn) }
 
-// Returns false if the move isn't allowed.
+// Returns false if the move isn't allowed. The claims about every move come first, and then those
+// about each kind of move.
 pub fn Game.play(edit self, move: Move) -> Bool {
+  spec had = old @coins()
+
+  // No move changes the book or the kind of game, and one that's refused changes nothing.
   claim @book == old @book and @shop.kind == old @shop.kind
   claim result or @shop == old @shop
+  claim result or @coins() == had
 
   // No move loses a piece or rewrites a print, and time only goes forward, a turn at a time.
   claim @shop.pieces.starts_with(old @shop.pieces) and @shop.prints.starts_with(old @shop.prints)
   claim 0 <= @shop.turn - old @shop.turn <= 1
-  claim @shop.prints.size == old @shop.prints.size + Int(result and move is :print(_))
 
-  // Printing and waiting end the turn, pouring ends only the first six, and carving ends none.
-  claim if result and move is :print(_) | :wait { @shop.turn == old @shop.turn + 1 }
-  claim if result and move is :cast(_) { @shop.turn == old @shop.turn + Int(old @shop.turn <= 6) }
-  claim if move is :carve(_) { @shop.turn == old @shop.turn }
+  // Only printing adds a print, and no page is paid for twice.
+  claim @shop.prints.size == old @shop.prints.size + Int(result and move is :print(_))
+  claim every added in @shop.prints[old @shop.prints.size..] {
+    every earlier in old @shop.prints { earlier.page.number != added.page.number }
+  }
 
   // In a commission, a page is due three turns after its first on the desk, or on turn 24 if that's
   // sooner. That turn never moves.
@@ -212,40 +217,28 @@ pub fn Game.play(edit self, move: Move) -> Bool {
     if (old @shop).due_turn(page) is some(due) { @shop.due_turn(page) == due }
   }
 
-  // The page that's printed is the one asked for, and its type is tied up from the turn of asking.
-  claim if result and move is :print(number) {
-    @shop.prints.last() is some(print)
-      and print.page.number == number
-      and (old @desk()).has(print.page)
-      and print.turn == old @shop.turn
-  }
-
-  claim if move is :print(number) {
-    result
-      == (not old @is_over()
-        and old @waiting_page(number) is some(page)
-        and (old @shop).can_print(page))
-  }
-
-  // Type comes only from the mold that was chosen, or from carving what the chosen page lacks.
-  claim if move is :print(_) | :wait { @shop.pieces == old @shop.pieces }
-  claim if result and move is :cast(index) {
-    (old @offer()).get(index) is some(mold) and @shop.has_added_mold(old @shop, mold)
-  }
-
-  claim if result and move is :carve(number) {
-    old @waiting_page(number) is some(page) and @shop.has_carved_for(old @shop, page)
-  }
-
-  // A turn allows one mold that the purse can cover. Carving doesn't depend on the purse.
+  // Pouring is allowed once a turn, if the purse covers the mold. It adds just that mold's pieces,
+  // never leaves a debt, and ends only the first six turns.
   claim if move is :cast(index) {
     result
       == (not old @is_over()
         and not old @has_cast()
         and (old @offer()).get(index) is some(mold)
-        and 5 * mold.symbols.size <= old @coins())
+        and 5 * mold.symbols.size <= had)
   }
 
+  claim if result and move is :cast(index) {
+    (old @offer()).get(index) is some(mold) and @shop.has_added_mold(old @shop, mold)
+  }
+
+  claim if result and move is :cast(_) {
+    @coins() >= 0 and @coins() == had - 5 * (@shop.pieces.size - old @shop.pieces.size)
+  }
+
+  claim if result and move is :cast(_) { @shop.turn == old @shop.turn + Int(old @shop.turn <= 6) }
+
+  // Carving is allowed for any page on the desk that's short, whatever is in the purse. It adds
+  // just what the page lacks, always costs what `missing` promised, and ends no turn.
   claim if move is :carve(number) {
     result
       == (not old @is_over()
@@ -253,33 +246,48 @@ pub fn Game.play(edit self, move: Move) -> Bool {
         and not (old @shop).can_print(page))
   }
 
-  // Pouring never leaves a debt. Wood always costs, and only bronze is paid for printing.
-  spec had = old @coins()
-  claim if result and move is :cast(_) {
-    @coins() >= 0 and @coins() == had - 5 * (@shop.pieces.size - old @shop.pieces.size)
+  claim if result and move is :carve(number) {
+    old @waiting_page(number) is some(page) and @shop.has_carved_for(old @shop, page)
   }
 
   claim if result and move is :carve(_) {
     @coins() < had and @coins() == had - 4 * (@shop.pieces.size - old @shop.pieces.size)
   }
 
-  claim if result and move is :print(_) { @coins() == had + accounts.last_pay(@shop) }
-  claim if not result or move == :wait { @coins() == had }
-
-  // A page costs and pays just what `missing` and `page_pay` promised for it.
   claim if result and move is :carve(number) and old @waiting_page(number) is some(page) {
     @coins() == had - 4 * (old @shop).missing(page).size
   }
 
+  claim if move is :carve(_) { @shop.turn == old @shop.turn }
+
+  // Printing is allowed for any page on the desk that has its type, which is tied up from this
+  // turn. It adds no type, pays for just the bronze, as `page_pay` promised, and ends the turn.
+  claim if move is :print(number) {
+    result
+      == (not old @is_over()
+        and old @waiting_page(number) is some(page)
+        and (old @shop).can_print(page))
+  }
+
+  claim if result and move is :print(number) {
+    @shop.prints.last() is some(print)
+      and print.page.number == number
+      and (old @desk()).has(print.page)
+      and print.turn == old @shop.turn
+  }
+
+  claim if move is :print(_) { @shop.pieces == old @shop.pieces }
+  claim if result and move is :print(_) { @coins() == had + accounts.last_pay(@shop) }
   claim if result and move is :print(number) and old @waiting_page(number) is some(page) {
     @coins() == had + accounts.pay_due(old @shop, page)
   }
 
-  // Nobody is ever stuck, and no page is paid for twice.
+  claim if result and move is :print(_) { @shop.turn == old @shop.turn + 1 }
+
+  // Waiting is allowed until the game is over, so nobody is ever stuck. It only ends the turn.
   claim if move == :wait { result == not old @is_over() }
-  claim every added in @shop.prints[old @shop.prints.size..] {
-    every earlier in old @shop.prints { earlier.page.number != added.page.number }
-  }
+  claim if move == :wait { @shop.pieces == old @shop.pieces and @coins() == had }
+  claim if result and move == :wait { @shop.turn == old @shop.turn + 1 }
 
   if @is_over() { return false }
   match move {
