@@ -6,6 +6,19 @@ import ./saves { bound_book, game_on_turn }
 
 with test_tabs
 
+test "the README's example runs as shown" {
+  tab = open_tab("/")
+  expect text_of(tab, "#book") == "Book 1377"
+  tab.click(css(".price", text: "Pour −10"))
+  expect text_of(tab, "#turn, #case-gate h3") == "Turn 2 of 24 | Gate 2 free"
+  for price in [15, 20, 15, 20, 15] { tab.click(css(".price", text: "Pour −{price}")) }
+  expect text_of(tab, "#turn, #purse") == "Turn 7 of 24 | 55"
+  expect text_of(tab, ".desk li p") == "Page 1 1 missing | Page 2 2 missing | Page 3 Ready"
+  tab.click("Print +24")
+  expect text_of(tab, "#purse, .desk li b") == "79 | Page 1 | Page 2 | Page 4"
+  expect text_of(tab, ".press li") == "Page 3 Back in 2 turns | Empty"
+}
+
 test "the workshop and the ending both fit a phone" {
   set_time_limit(120s)
   tab = open_tab("/")
