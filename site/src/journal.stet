@@ -17,7 +17,7 @@ pub data Journal {
   rest: json.Unknown = json.Unknown.empty(),
 }
 
-// An ordinary game's save names no kind, just as it didn't before there were commissions.
+// An ordinary game's save names no kind, and a save that names none is ordinary.
 pub Journal is Json { omits_defaults = true }
 
 // Where a save is damaged in more than one way, it's the first of these that's told of.
@@ -52,12 +52,21 @@ pub type Step = play(Move) | take_back | start(BookNumber, Kind)
 
 // A step that isn't allowed changes nothing. Any other leaves the journal without damage.
 pub fn Journal.take_step(edit self, step: Step) {
-  var Replay { game, sound, .. } = @replay()
-  match step {
-    :play(move) => if game.play(move) { sound.moves.push(move) } else { return }
-    :take_back => if game.can_take_back() { _ = sound.moves.pop() } else { return }
-    :start(book, kind) => sound = Journal { book, kind }
+  self = match step {
+    :play(move) => @replay().with_move(move) else return
+    :take_back => @replay().without_last_move() else return
+    :start(book, kind) => Journal { book, kind }
   }
+}
 
-  self = sound
+fn Replay.with_move(take self, move: Move) -> Journal? {
+  if not @game.play(move) { return none }
+  @sound.moves.push(move)
+  @sound
+}
+
+fn Replay.without_last_move(take self) -> Journal? {
+  if not @game.can_take_back() { return none }
+  _ = @sound.moves.pop()
+  @sound
 }

@@ -1,5 +1,4 @@
-// The game that's being played, which is kept in the browser. journal.stet has the rules for a
-// save.
+// The game that's being played, which is kept in the browser by the rules in journal.stet.
 import json
 import storage
 import ./book { BookNumber, book_count }
